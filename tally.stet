@@ -1,0 +1,38 @@
+// The records, added up by category and series.
+
+// Sums are i128s, which no list of Ints is long enough to overflow.
+pub type Tally<C: Key + Copy + Owned, S: Key + Copy + Owned> {
+  pub readonly rows: Map<C, Row<S>>,
+  // Each series' total, in the order that the series were first seen.
+  pub readonly totals: Map<S, i128>,
+}
+
+// One category's amounts. A series in which it has no records takes no room.
+pub data Row<S: Key + Copy + Owned> {
+  // How many other categories were seen before this one.
+  arrival: Int,
+  amounts: Map<S, i128>,
+}
+
+pub fn Row.amount(self, series: read S) -> i128 { @amounts.get(series) else 0 }
+
+pub fn Tally.new() -> Tally<C, S> { Tally { rows: Map(), totals: Map() } }
+
+pub fn Tally.amount(self, category: read C, series: read S) -> i128 {
+  if @rows.get(category) is some(row) { row.amount(series) } else { 0 }
+}
+
+pub fn Tally.total(self, series: read S) -> i128 { @totals.get(series) else 0 }
+
+pub fn Tally.add(edit self, category: read C, series: read S, amount: Int) {
+  edit row = @rows.get_or_insert(category, Row { arrival: @rows.size, amounts: Map() })
+  row.amounts.get_or_insert(series, 0) += amount
+  @totals.get_or_insert(series, 0) += amount
+}
+
+// Takes a category out, and its amounts out of the totals. Every series stays, even if that leaves
+// it empty.
+pub fn Tally.remove(edit self, category: read C) {
+  row = @rows.swap_remove(category) else return
+  for series, amount in row.amounts { @totals[series] -= amount }
+}
