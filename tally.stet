@@ -16,6 +16,8 @@ pub data Row<S: Key + Copy + Owned> {
 
 pub fn Row.amount(self, series: read S) -> i128 { @amounts.get(series) else 0 }
 
+pub fn Row.total(self) -> i128 { @amounts.values().sum() }
+
 pub fn Tally.new() -> Tally<C, S> { Tally { rows: Map(), totals: Map() } }
 
 pub fn Tally.amount(self, category: read C, series: read S) -> i128 {
