@@ -6,6 +6,9 @@ pub module
 import ./ranking
 import ./tally { Tally }
 
+// How categories are compared: by `:total`, or by `:best_showing` in any one series.
+pub type Ranking = ranking.Ranking
+
 pub type Count = Int where it >= 1
 
 // How many categories to show.
@@ -40,10 +43,11 @@ pub fn summarize<R, C: Key + Copy + Owned, S: Key + Copy + Owned, E>(
   series: fn(R) -> S fails E,
   amount: fn(R) -> Int fails E,
   limit: Limit,
+  rank_by: Ranking = :total,
 ) -> Chart<C, S> fails E {
   var tally = Tally<C, S>.new()
   for record in records { tally.add(category(record), series(record), amount(record)) }
-  chart_of(tally, limit)
+  chart_of(tally, limit, rank_by)
 }
 
 // Whether anything was folded. A remainder of zero doesn't tell you, since amounts can cancel out.
@@ -52,9 +56,10 @@ pub fn Chart.has_remainder(self) -> Bool { not @folded.is_empty() }
 fn chart_of<C: Key + Copy + Owned, S: Key + Copy + Owned>(
   tally: Tally<C, S>,
   limit: Limit,
+  rank_by: Ranking,
 ) -> Chart<C, S> {
   :count(count) = limit
-  var categories = ranking.rank(tally).map(candidate => candidate.category)
+  var categories = ranking.rank(tally, rank_by).map(candidate => candidate.category)
   folded = categories.split_off(min(count, categories.size))
   series = tally.totals.map((name, total) => {
     amounts = categories.map(category => tally.amount(category, name))

@@ -2,15 +2,28 @@
 
 import ./tally { Tally }
 
-pub data Candidate<C> { category: C, total: i128, arrival: Int }
+pub type Ranking =
+  // By a category's sum over all the series.
+  | total
+  // By its largest amount in any one series, and then by its total.
+  | best_showing
 
-// Returns every category, the largest first. Those that tie are in the order they were first seen.
+pub data Candidate<C> { category: C, score: i128, total: i128, arrival: Int }
+
+// Returns every category, the leader first. Those that tie are in the order they were first seen.
 pub fn rank<C: Key + Copy + Owned, S: Key + Copy + Owned>(
   tally: Tally<C, S>,
+  rank_by: Ranking,
 ) -> List<Candidate<C>> {
   candidates = tally.rows.map((category, row) => {
-    Candidate { category, total: row.total(), arrival: row.arrival }
+    total = row.total()
+    score = match rank_by {
+      :total => total
+      :best_showing => row.best_showing(tally.totals.size)
+    }
+
+    Candidate { category, score, total, arrival: row.arrival }
   })
 
-  candidates.sorted_by(candidate => (-candidate.total, candidate.arrival))
+  candidates.sorted_by(candidate => (-candidate.score, -candidate.total, candidate.arrival))
 }

@@ -18,6 +18,13 @@ pub fn Row.amount(self, series: read S) -> i128 { @amounts.get(series) else 0 }
 
 pub fn Row.total(self) -> i128 { @amounts.values().sum() }
 
+// The largest amount in any one of the tally's series, where those that the row lacks count as
+// zero.
+pub fn Row.best_showing(self, series_count: Int) -> i128 {
+  best = @amounts.values().max() else 0
+  if @amounts.size < series_count { max(best, 0) } else { best }
+}
+
 pub fn Tally.new() -> Tally<C, S> { Tally { rows: Map(), totals: Map() } }
 
 pub fn Tally.amount(self, category: read C, series: read S) -> i128 {

@@ -1,6 +1,6 @@
 // The records that the examples share.
 
-import leaders { Chart, Limit }
+import leaders { Chart, Limit, Ranking }
 
 pub data Sale { product: Text, shop: Text, units: Int }
 
@@ -19,6 +19,13 @@ pub fn drinks() -> List<Sale> {
   ]
 }
 
-pub fn chart(sales: [Sale], limit: Limit) -> Chart<Text, Text> {
-  leaders.summarize(sales, sale => sale.product, sale => sale.shop, sale => sale.units, limit)
+pub fn chart(sales: [Sale], limit: Limit, rank_by: Ranking = :total) -> Chart<Text, Text> {
+  leaders.summarize(
+    sales,
+    sale => sale.product,
+    sale => sale.shop,
+    sale => sale.units,
+    limit,
+    rank_by,
+  )
 }
