@@ -3,18 +3,18 @@
 
 pub module
 
+import ./choice
 import ./ranking
 import ./tally { Tally }
 
 // How categories are compared: by `:total`, or by `:best_showing` in any one series.
 pub type Ranking = ranking.Ranking
 
-pub type Count = Int where it >= 1
+// How many categories to show. `:count(n)` asks for n, apart from the remainder.
+pub type Limit = choice.Limit
 
-// How many categories to show.
-pub type Limit =
-  // This many, or all of them if there are fewer. The remainder isn't counted.
-  | count(Count)
+// A whole number, from 1 up.
+pub type Count = choice.Count
 
 // One series of a chart. Its amounts and its remainder add up to its total.
 pub data Series<S> {
@@ -37,6 +37,8 @@ pub type Chart<C: Key + Copy + Owned, S: Key + Copy + Owned> {
 
 // Adds up the records, and chooses one set of categories for all the series. Each function is
 // called once for each record, and a failure in one is passed on.
+//
+// A required category is always shown, with zeros if it has no records. It counts toward the limit.
 pub fn summarize<R, C: Key + Copy + Owned, S: Key + Copy + Owned, E>(
   records: [R],
   category: fn(R) -> C fails E,
@@ -44,10 +46,12 @@ pub fn summarize<R, C: Key + Copy + Owned, S: Key + Copy + Owned, E>(
   amount: fn(R) -> Int fails E,
   limit: Limit,
   rank_by: Ranking = :total,
+  required: [C] = [],
 ) -> Chart<C, S> fails E {
   var tally = Tally<C, S>.new()
   for record in records { tally.add(category(record), series(record), amount(record)) }
-  chart_of(tally, limit, rank_by)
+  for wanted in required { tally.include(wanted) }
+  chart_of(tally, limit, rank_by, required)
 }
 
 // Whether anything was folded. A remainder of zero doesn't tell you, since amounts can cancel out.
@@ -57,14 +61,13 @@ fn chart_of<C: Key + Copy + Owned, S: Key + Copy + Owned>(
   tally: Tally<C, S>,
   limit: Limit,
   rank_by: Ranking,
+  required: [C],
 ) -> Chart<C, S> {
-  :count(count) = limit
-  var categories = ranking.rank(tally, rank_by).map(candidate => candidate.category)
-  folded = categories.split_off(min(count, categories.size))
+  chosen = choice.choose(ranking.rank(tally, rank_by, Set.of(required)), limit)
   series = tally.totals.map((name, total) => {
-    amounts = categories.map(category => tally.amount(category, name))
+    amounts = chosen.shown.map(category => tally.amount(category, name))
     Series { name, amounts, remainder: total - amounts.sum(), total }
   })
 
-  Chart { categories, folded, series }
+  Chart { categories: chosen.shown, folded: chosen.folded, series }
 }

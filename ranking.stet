@@ -8,12 +8,13 @@ pub type Ranking =
   // By its largest amount in any one series, and then by its total.
   | best_showing
 
-pub data Candidate<C> { category: C, score: i128, total: i128, arrival: Int }
+pub data Candidate<C> { category: C, score: i128, total: i128, arrival: Int, is_required: Bool }
 
 // Returns every category, the leader first. Those that tie are in the order they were first seen.
 pub fn rank<C: Key + Copy + Owned, S: Key + Copy + Owned>(
   tally: Tally<C, S>,
   rank_by: Ranking,
+  required: Set<C>,
 ) -> List<Candidate<C>> {
   candidates = tally.rows.map((category, row) => {
     total = row.total()
@@ -22,7 +23,7 @@ pub fn rank<C: Key + Copy + Owned, S: Key + Copy + Owned>(
       :best_showing => row.best_showing(tally.totals.size)
     }
 
-    Candidate { category, score, total, arrival: row.arrival }
+    Candidate { category, score, total, arrival: row.arrival, is_required: required.has(category) }
   })
 
   candidates.sorted_by(candidate => (-candidate.score, -candidate.total, candidate.arrival))

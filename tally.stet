@@ -33,6 +33,13 @@ pub fn Tally.amount(self, category: read C, series: read S) -> i128 {
 
 pub fn Tally.total(self, series: read S) -> i128 { @totals.get(series) else 0 }
 
+// Makes sure that a category has a row, even if it has no records.
+pub fn Tally.include(edit self, category: read C) {
+  if not @rows.has(category) {
+    @rows[category] = Row { arrival: @rows.size, amounts: Map() }
+  }
+}
+
 pub fn Tally.add(edit self, category: read C, series: read S, amount: Int) {
   edit row = @rows.get_or_insert(category, Row { arrival: @rows.size, amounts: Map() })
   row.amounts.get_or_insert(series, 0) += amount

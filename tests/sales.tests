@@ -19,7 +19,12 @@ pub fn drinks() -> List<Sale> {
   ]
 }
 
-pub fn chart(sales: [Sale], limit: Limit, rank_by: Ranking = :total) -> Chart<Text, Text> {
+pub fn chart(
+  sales: [Sale],
+  limit: Limit,
+  rank_by: Ranking = :total,
+  required: [Text] = [],
+) -> Chart<Text, Text> {
   leaders.summarize(
     sales,
     sale => sale.product,
@@ -27,5 +32,6 @@ pub fn chart(sales: [Sale], limit: Limit, rank_by: Ranking = :total) -> Chart<Te
     sale => sale.units,
     limit,
     rank_by,
+    required,
   )
 }
