@@ -11,10 +11,18 @@ import ./tally { Tally }
 pub type Ranking = ranking.Ranking
 
 // How many categories to show. `:count(n)` asks for n, apart from the remainder.
+// `:percent(p)` asks for the fewest leaders that cover p% of all the series together, and at least
+// one. A category whose total is negative is left out of that share.
 pub type Limit = choice.Limit
 
 // A whole number, from 1 up.
 pub type Count = choice.Count
+
+// Above 0 and at most 100. To read one, write `Percent.of(try Hundredths.read(text))`.
+pub type Percent = choice.Percent
+
+// A number with two decimal places.
+pub type Hundredths = choice.Hundredths
 
 // One series of a chart. Its amounts and its remainder add up to its total.
 pub data Series<S> {
