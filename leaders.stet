@@ -41,6 +41,10 @@ pub type Chart<C: Key + Copy + Owned, S: Key + Copy + Owned> {
   pub readonly folded: List<C>,
   // Every series that has a record, in the order that they were first seen.
   pub readonly series: List<Series<S>>,
+  // What the remainder holds, and how this chart was chosen, for `expand`.
+  rest: Tally<C, S>,
+  limit: Limit,
+  rank_by: Ranking,
 }
 
 // Adds up the records, and chooses one set of categories for all the series. Each function is
@@ -65,8 +69,24 @@ pub fn summarize<R, C: Key + Copy + Owned, S: Key + Copy + Owned, E>(
 // Whether anything was folded. A remainder of zero doesn't tell you, since amounts can cancel out.
 pub fn Chart.has_remainder(self) -> Bool { not @folded.is_empty() }
 
+// Opens the remainder as a chart of its own, or returns none if nothing was folded. It has the same
+// series in the same order, and each one's total is its remainder here. It may have a remainder
+// too.
+//
+// The limit and the ranking are this chart's unless you give others. `required` only applies to
+// categories that are in the remainder, since a zero would misstate one that was shown earlier.
+pub fn Chart.expand(
+  self,
+  limit: Limit? = none,
+  rank_by: Ranking? = none,
+  required: [C] = [],
+) -> Chart<C, S>? {
+  if not @has_remainder() { return none }
+  chart_of(@rest, limit else @limit, rank_by else @rank_by, required)
+}
+
 fn chart_of<C: Key + Copy + Owned, S: Key + Copy + Owned>(
-  tally: Tally<C, S>,
+  take tally: Tally<C, S>,
   limit: Limit,
   rank_by: Ranking,
   required: [C],
@@ -77,5 +97,6 @@ fn chart_of<C: Key + Copy + Owned, S: Key + Copy + Owned>(
     Series { name, amounts, remainder: total - amounts.sum(), total }
   })
 
-  Chart { categories: chosen.shown, folded: chosen.folded, series }
+  for category in chosen.shown { tally.remove(category) }
+  Chart { categories: chosen.shown, folded: chosen.folded, series, rest: tally, limit, rank_by }
 }
