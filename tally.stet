@@ -6,6 +6,10 @@ pub type Tally<C: Key + Copy + Owned, S: Key + Copy + Owned> {
   // Each series' total, in the order that the series were first seen.
   pub readonly totals: Map<S, i128>,
 }
+  // A series' total is the sum of its amounts.
+  claim every series: S {
+    (@totals.get(series) else 0) == @rows.values().sum(row => row.amount(series))
+  }
 
 // One category's amounts. A series in which it has no records takes no room.
 pub data Row<S: Key + Copy + Owned> {
@@ -25,7 +29,11 @@ pub fn Row.best_showing(self, series_count: Int) -> i128 {
   if @amounts.size < series_count { max(best, 0) } else { best }
 }
 
-pub fn Tally.new() -> Tally<C, S> { Tally { rows: Map(), totals: Map() } }
+pub fn Tally.new() -> Tally<C, S> {
+  claim result.rows.is_empty() and result.totals.is_empty()
+
+  Tally { rows: Map(), totals: Map() }
+}
 
 pub fn Tally.amount(self, category: read C, series: read S) -> i128 {
   if @rows.get(category) is some(row) { row.amount(series) } else { 0 }
@@ -35,12 +43,32 @@ pub fn Tally.total(self, series: read S) -> i128 { @totals.get(series) else 0 }
 
 // Makes sure that a category has a row, even if it has no records.
 pub fn Tally.include(edit self, category: read C) {
+  claim every c: C { @rows.has(c) == (c == category or (old @rows).has(c)) }
+  claim every c: C {
+    every s: S { @amount(c, s) == (old self).amount(c, s) }
+  }
+
+  claim identical(@totals, old @totals)
+
   if not @rows.has(category) {
     @rows[category] = Row { arrival: @rows.size, amounts: Map() }
   }
 }
 
 pub fn Tally.add(edit self, category: read C, series: read S, amount: Int) {
+  claim every c: C { @rows.has(c) == (c == category or (old @rows).has(c)) }
+  claim every s: S { @totals.has(s) == (s == series or (old @totals).has(s)) }
+  claim every s: S {
+    @total(s) == (old self).total(s) + if s == series { amount } else { 0 }
+  }
+
+  claim every c: C {
+    every s: S {
+      @amount(c, s)
+        == (old self).amount(c, s) + if c == category and s == series { amount } else { 0 }
+    }
+  }
+
   edit row = @rows.get_or_insert(category, Row { arrival: @rows.size, amounts: Map() })
   row.amounts.get_or_insert(series, 0) += amount
   @totals.get_or_insert(series, 0) += amount
@@ -49,6 +77,20 @@ pub fn Tally.add(edit self, category: read C, series: read S, amount: Int) {
 // Takes a category out, and its amounts out of the totals. Every series stays, even if that leaves
 // it empty.
 pub fn Tally.remove(edit self, category: read C) {
+  claim not @rows.has(category)
+  claim every c: C { c == category or identical(@rows.get(c), (old @rows).get(c)) }
+  claim @totals.keys() == (old @totals).keys()
+  claim every s: S {
+    @total(s) == (old self).total(s) - (old self).amount(category, s)
+  }
+
   row = @rows.swap_remove(category) else return
-  for series, amount in row.amounts { @totals[series] -= amount }
+  for series, amount in row.amounts {
+    invariant @totals.keys() == (old @totals).keys()
+    invariant every s: S {
+      (@totals.get(s) else 0) == (old self).total(s) - if _rest.has(s) { 0 } else { row.amount(s) }
+    }
+
+    @totals[series] -= amount
+  }
 }
