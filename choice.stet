@@ -17,11 +17,28 @@ pub data Choice<C> { shown: List<C>, folded: List<C> }
 
 // Shows the required categories, and then the leaders among the others until the limit is reached.
 pub fn choose<C: Copy + Owned>(ranked: [Candidate<C>], limit: Limit) -> Choice<C> {
+  spec required_count = ranked.count(candidate => candidate.is_required)
+
+  claim is_permutation(result.shown + result.folded, ranked.map(candidate => candidate.category))
+  claim every candidate in ranked {
+    if candidate.is_required { result.shown.has(candidate.category) }
+  }
+
+  claim ranked.is_empty() or not result.shown.is_empty()
+  claim if limit is :count(wanted) {
+    result.shown.size == min(max(wanted, required_count), ranked.size)
+  }
+
   whole = ranked.sum(weight)
   var choice = Choice<C> { shown: [], folded: [] }
   var count = ranked.count(candidate => candidate.is_required)
   var covered = ranked.sum(candidate => if candidate.is_required { weight(candidate) } else { 0 })
-  for candidate in ranked {
+  for at, candidate in ranked {
+    invariant is_permutation(choice.shown + choice.folded, ranked[..at].map(each => each.category))
+    invariant count == choice.shown.size + ranked[at..].count(each => each.is_required)
+    invariant choice.folded.is_empty() or is_reached(limit, count, covered, whole)
+    invariant if limit is :count(wanted) { required_count <= count <= max(wanted, required_count) }
+
     if candidate.is_required {
       choice.shown.push(candidate.category)
     } else if is_reached(limit, count, covered, whole) {

@@ -91,12 +91,35 @@ fn chart_of<C: Key + Copy + Owned, S: Key + Copy + Owned>(
   rank_by: Ranking,
   required: [C],
 ) -> Chart<C, S> {
+  claim is_permutation(result.categories + result.folded, (old tally).rows.keys())
+  claim every c in required { (old tally).rows.has(c) == result.categories.has(c) }
+  claim (old tally).rows.is_empty() or not result.categories.is_empty()
+  claim result.series.map(line => line.name) == (old tally).totals.keys()
+  claim every line in result.series {
+    line.total == (old tally).total(line.name)
+      and line.amounts == result.categories.map(c => (old tally).amount(c, line.name))
+      and line.amounts.sum() + line.remainder == line.total
+  }
+
+  claim every line in result.series { line.remainder == result.rest.total(line.name) }
+  claim result.rest.totals.keys() == (old tally).totals.keys()
+  claim every c: C { result.rest.rows.has(c) == result.folded.has(c) }
+  claim every c in result.folded { identical(result.rest.rows.get(c), (old tally).rows.get(c)) }
+
   chosen = choice.choose(ranking.rank(tally, rank_by, Set.of(required)), limit)
+  prove is_permutation(chosen.shown + chosen.folded, tally.rows.keys())
+  prove (chosen.shown + chosen.folded).all_distinct(c => c)
+  prove chosen.shown.all_distinct(c => c)
+  prove every c: C {
+    tally.rows.has(c) == (chosen.shown.has(c) or chosen.folded.has(c))
+  }
+
+  prove every c in chosen.folded { not chosen.shown.has(c) }
   series = tally.totals.map((name, total) => {
     amounts = chosen.shown.map(category => tally.amount(category, name))
     Series { name, amounts, remainder: total - amounts.sum(), total }
   })
 
-  for category in chosen.shown { tally.remove(category) }
+  tally.remove_all(chosen.shown)
   Chart { categories: chosen.shown, folded: chosen.folded, series, rest: tally, limit, rank_by }
 }

@@ -16,6 +16,9 @@ pub fn rank<C: Key + Copy + Owned, S: Key + Copy + Owned>(
   rank_by: Ranking,
   required: Set<C>,
 ) -> List<Candidate<C>> {
+  claim is_permutation(result.map(candidate => candidate.category), tally.rows.keys())
+  claim every candidate in result { candidate.is_required == required.has(candidate.category) }
+
   candidates = tally.rows.map((category, row) => {
     total = row.total()
     score = match rank_by {

@@ -74,9 +74,41 @@ pub fn Tally.add(edit self, category: read C, series: read S, amount: Int) {
   @totals.get_or_insert(series, 0) += amount
 }
 
-// Takes a category out, and its amounts out of the totals. Every series stays, even if that leaves
-// it empty.
-pub fn Tally.remove(edit self, category: read C) {
+// Takes some categories out, and their amounts out of the totals. Every series stays, even if that
+// leaves it empty.
+pub fn Tally.remove_all(edit self, categories: [C]) {
+  proved require categories.all_distinct(c => c)
+
+  claim every c: C {
+    if categories.has(c) { not @rows.has(c) } else { identical(@rows.get(c), (old @rows).get(c)) }
+  }
+
+  claim @totals.keys() == (old @totals).keys()
+  claim every s: S {
+    @total(s) == (old self).total(s) - categories.sum(c => (old self).amount(c, s))
+  }
+
+  for at, category in categories {
+    invariant @totals.keys() == (old @totals).keys()
+    invariant every c: C {
+      if categories[..at].has(c) {
+        not @rows.has(c)
+      } else {
+        identical(@rows.get(c), (old @rows).get(c))
+      }
+    }
+
+    invariant every s: S {
+      @total(s) == (old self).total(s) - categories[..at].sum(c => (old self).amount(c, s))
+    }
+
+    prove not categories[..at].has(category)
+    prove every s: S { @amount(category, s) == (old self).amount(category, s) }
+    @remove(category)
+  }
+}
+
+fn Tally.remove(edit self, category: read C) {
   claim not @rows.has(category)
   claim every c: C { c == category or identical(@rows.get(c), (old @rows).get(c)) }
   claim @totals.keys() == (old @totals).keys()
