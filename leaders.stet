@@ -46,6 +46,28 @@ pub type Chart<C: Key + Copy + Owned, S: Key + Copy + Owned> {
   limit: Limit,
   rank_by: Ranking,
 }
+  // Every series has an amount for each category, and adds up to its total.
+  claim every line in @series {
+    line.amounts.size == @categories.size and line.amounts.sum() + line.remainder == line.total
+  }
+
+  // The remainder is the folded categories, and nothing else.
+  claim every line in @series {
+    line.remainder == @folded.sum(c => @rest.amount(c, line.name))
+  }
+
+  // No category is listed twice, or is both shown and folded.
+  claim (@categories + @folded).all_distinct(c => c)
+
+  // What `expand` would open is what the remainder stands for.
+  claim is_permutation(@folded, @rest.rows.keys())
+  claim @series.map(line => line.name) == @rest.totals.keys()
+  claim every line in @series { line.remainder == @rest.total(line.name) }
+
+// For claims: how much of a series' remainder comes from one category.
+pub spec fn Chart.folded_amount(self, category: read C, series: read S) -> Int {
+  @rest.amount(category, series)
+}
 
 // Adds up the records, and chooses one set of categories for all the series. Each function is
 // called once for each record, and a failure in one is passed on.
@@ -60,9 +82,92 @@ pub fn summarize<R, C: Key + Copy + Owned, S: Key + Copy + Owned, E>(
   rank_by: Ranking = :total,
   required: [C] = [],
 ) -> Chart<C, S> fails E {
+  // Each series that has a record appears once, with its exact total.
+  claim if succeeds {
+    result.series.all_distinct(line => line.name) and every s: S {
+      result.series.any(line => line.name == s) == records.any(r => series(r) == s)
+    }
+  }
+
+  claim if succeeds {
+    every line in result.series {
+      line.total == records.sum(r => if series(r) == line.name { amount(r) } else { 0 })
+    }
+  }
+
+  // Each amount, shown or folded, is the sum of its own records.
+  claim if succeeds {
+    every line in result.series {
+      every at, c in result.categories {
+        line.amounts[at] == records.sum(r => if category(r) == c and series(r) == line.name {
+          amount(r)
+        } else {
+          0
+        })
+      }
+    }
+  }
+
+  claim if succeeds {
+    every c in result.folded {
+      every s: S {
+        result.folded_amount(c, s)
+          == records.sum(r => if category(r) == c and series(r) == s { amount(r) } else { 0 })
+      }
+    }
+  }
+
+  // No category is lost or made up, and a required one is shown.
+  claim if succeeds {
+    every c: C {
+      (result.categories.has(c) or result.folded.has(c))
+        == (required.has(c) or records.any(r => category(r) == c))
+    }
+  }
+
+  claim if succeeds {
+    every c in required { result.categories.has(c) }
+  }
+
   var tally = Tally<C, S>.new()
-  for record in records { tally.add(category(record), series(record), amount(record)) }
-  for wanted in required { tally.include(wanted) }
+  for at, record in records {
+    invariant every c: C {
+      tally.rows.has(c) == records[..at].any(r => category(r) == c)
+    }
+
+    invariant every s: S {
+      tally.totals.has(s) == records[..at].any(r => series(r) == s)
+    }
+
+    invariant every s: S {
+      tally.total(s) == records[..at].sum(r => if series(r) == s { amount(r) } else { 0 })
+    }
+
+    invariant every c: C {
+      every s: S {
+        tally.amount(c, s)
+          == records[..at].sum(r => if category(r) == c and series(r) == s { amount(r) } else { 0 })
+      }
+    }
+
+    tally.add(category(record), series(record), amount(record))
+  }
+
+  spec counted = tally
+  for at, wanted in required {
+    invariant every c: C {
+      tally.rows.has(c) == (counted.rows.has(c) or required[..at].has(c))
+    }
+
+    invariant every c: C {
+      every s: S { tally.amount(c, s) == counted.amount(c, s) }
+    }
+
+    invariant identical(tally.totals, counted.totals)
+
+    tally.include(wanted)
+  }
+
   chart_of(tally, limit, rank_by, required)
 }
 
@@ -81,6 +186,36 @@ pub fn Chart.expand(
   rank_by: Ranking? = none,
   required: [C] = [],
 ) -> Chart<C, S>? {
+  claim (result is none) == @folded.is_empty()
+
+  // It has just the folded categories, and shows at least one, so the remainders come to an end.
+  claim if result is some(inner) {
+    is_permutation(inner.categories + inner.folded, @folded) and inner.folded.size < @folded.size
+  }
+
+  claim if result is some(inner) {
+    every c in required { inner.categories.has(c) == @folded.has(c) }
+  }
+
+  claim if result is some(inner) {
+    inner.series.size == @series.size and every at, line in inner.series {
+      line.name == @series[at].name and line.total == @series[at].remainder
+    }
+  }
+
+  // Every amount is the one that was folded.
+  claim if result is some(inner) {
+    every line in inner.series {
+      every at, c in inner.categories { line.amounts[at] == @folded_amount(c, line.name) }
+    }
+  }
+
+  claim if result is some(inner) {
+    every c in inner.folded {
+      every s: S { inner.folded_amount(c, s) == @folded_amount(c, s) }
+    }
+  }
+
   if not @has_remainder() { return none }
   chart_of(@rest, limit else @limit, rank_by else @rank_by, required)
 }
@@ -98,12 +233,8 @@ fn chart_of<C: Key + Copy + Owned, S: Key + Copy + Owned>(
   claim every line in result.series {
     line.total == (old tally).total(line.name)
       and line.amounts == result.categories.map(c => (old tally).amount(c, line.name))
-      and line.amounts.sum() + line.remainder == line.total
   }
 
-  claim every line in result.series { line.remainder == result.rest.total(line.name) }
-  claim result.rest.totals.keys() == (old tally).totals.keys()
-  claim every c: C { result.rest.rows.has(c) == result.folded.has(c) }
   claim every c in result.folded { identical(result.rest.rows.get(c), (old tally).rows.get(c)) }
 
   chosen = choice.choose(ranking.rank(tally, rank_by, Set.of(required)), limit)
@@ -115,11 +246,32 @@ fn chart_of<C: Key + Copy + Owned, S: Key + Copy + Owned>(
   }
 
   prove every c in chosen.folded { not chosen.shown.has(c) }
-  series = tally.totals.map((name, total) => {
-    amounts = chosen.shown.map(category => tally.amount(category, name))
+  series = split_series(tally, chosen.shown)
+  tally.remove_all(chosen.shown)
+  proof tally.has_the_rest(old tally, chosen.shown, chosen.folded)
+  prove every line in series { line.remainder == tally.total(line.name) }
+  prove every line in series {
+    line.remainder == chosen.folded.sum(c => tally.amount(c, line.name))
+  }
+
+  Chart { categories: chosen.shown, folded: chosen.folded, series, rest: tally, limit, rank_by }
+}
+
+// Divides each series' total between the shown categories and the remainder.
+fn split_series<C: Key + Copy + Owned, S: Key + Copy + Owned>(
+  tally: Tally<C, S>,
+  shown: [C],
+) -> List<Series<S>> {
+  claim result.map(line => line.name) == tally.totals.keys()
+  claim every line in result {
+    line.total == tally.total(line.name)
+      and line.amounts == shown.map(c => tally.amount(c, line.name))
+      and line.remainder == line.total - line.amounts.sum()
+      and line.remainder == line.total - shown.sum(c => tally.amount(c, line.name))
+  }
+
+  tally.totals.map((name, total) => {
+    amounts = shown.map(category => tally.amount(category, name))
     Series { name, amounts, remainder: total - amounts.sum(), total }
   })
-
-  tally.remove_all(chosen.shown)
-  Chart { categories: chosen.shown, folded: chosen.folded, series, rest: tally, limit, rank_by }
 }

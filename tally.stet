@@ -126,3 +126,39 @@ fn Tally.remove(edit self, category: read C) {
     @totals[series] -= amount
   }
 }
+
+// A series' total can be added up over the categories in any order.
+proof fn Tally.totals_by_category(self, categories: [C], series: S) {
+  require is_permutation(categories, @rows.keys())
+  claim @total(series) == categories.sum(c => @amount(c, series))
+
+  prove @rows.keys().map(c => @amount(c, series)) == @rows.values().map(row => row.amount(series))
+
+  permutation_sum(categories, @rows.keys(), c => @amount(c, series))
+}
+
+// If a tally's categories were split in two and one part was removed, it holds just the other.
+pub proof fn Tally.has_the_rest(self, before: Tally<C, S>, removed: [C], rest: [C]) {
+  require is_permutation(removed + rest, before.rows.keys())
+  require every c: C { @rows.has(c) == (before.rows.has(c) and not removed.has(c)) }
+  claim is_permutation(rest, @rows.keys())
+  claim every s: S { @total(s) == rest.sum(c => @amount(c, s)) } by { @totals_by_category(rest, s) }
+
+  prove (removed + rest).all_distinct(c => c)
+  prove rest.all_distinct(c => c)
+  prove every c in rest { not removed.has(c) }
+  prove every c in rest { @rows.has(c) }
+  prove every c in @rows.keys() { rest.has(c) }
+
+  same_members(rest, @rows.keys())
+}
+
+proof fn same_members<T: Key>(a: [T], b: [T]) {
+  require a.all_distinct(x => x), b.all_distinct(x => x)
+  require every x in a { b.has(x) }
+  require every x in b { a.has(x) }
+  claim is_permutation(a, b)
+
+  prove every x in a { a.count_of(x) == 1 }
+  prove every x in b { b.count_of(x) == 1 }
+}
