@@ -29,28 +29,58 @@ pub fn choose<C: Copy + Owned>(ranked: [Candidate<C>], limit: Limit) -> Choice<C
     result.shown.size == min(max(wanted, required_count), ranked.size)
   }
 
-  whole = ranked.sum(weight)
-  var choice = Choice<C> { shown: [], folded: [] }
-  var count = ranked.count(candidate => candidate.is_required)
-  var covered = ranked.sum(candidate => if candidate.is_required { weight(candidate) } else { 0 })
-  for at, candidate in ranked {
-    invariant is_permutation(choice.shown + choice.folded, ranked[..at].map(each => each.category))
-    invariant count == choice.shown.size + ranked[at..].count(each => each.is_required)
-    invariant choice.folded.is_empty() or is_reached(limit, count, covered, whole)
-    invariant if limit is :count(wanted) { required_count <= count <= max(wanted, required_count) }
+  // Both lists are what you get by cutting the ranking at the first place that's enough.
+  claim any cut in 0..=ranked.size {
+    result.shown == kept(ranked, cut).map(candidate => candidate.category)
+      and result.folded == ranked[cut..]
+        .filter(candidate => not candidate.is_required)
+        .map(candidate => candidate.category)
+      and (cut == ranked.size or is_enough(ranked, cut, limit))
+      and every earlier in 0..cut { not is_enough(ranked, earlier, limit) }
+  }
 
-    if candidate.is_required {
-      choice.shown.push(candidate.category)
-    } else if is_reached(limit, count, covered, whole) {
-      choice.folded.push(candidate.category)
-    } else {
-      choice.shown.push(candidate.category)
+  cut = first_cut(ranked, limit)
+  shown = ranked[..cut].list() + ranked[cut..].filter(candidate => candidate.is_required)
+  folded = ranked[cut..].filter(candidate => not candidate.is_required)
+  proof permutation_partition(ranked[cut..], each => each.is_required, each => not each.is_required)
+  prove is_permutation(shown + folded, ranked)
+  prove shown == kept(ranked, cut)
+  Choice {
+    shown: shown.map(candidate => candidate.category),
+    folded: folded.map(candidate => candidate.category),
+  }
+}
+
+// The fewest leaders that reach the limit, with the help of the required categories below them.
+fn first_cut<C: Copy + Owned>(ranked: [Candidate<C>], limit: Limit) -> Int {
+  claim 0 <= result <= ranked.size
+  claim result == ranked.size or is_enough(ranked, result, limit)
+  claim every earlier in 0..result { not is_enough(ranked, earlier, limit) }
+  claim if limit is :count(wanted) {
+    kept(ranked, result).size
+      == min(max(wanted, ranked.count(each => each.is_required)), ranked.size)
+  }
+
+  whole = ranked.sum(weight)
+  required = ranked.filter(candidate => candidate.is_required)
+  var count = required.size, covered = required.sum(weight)
+  for at, candidate in ranked {
+    invariant count == at + ranked[at..].count(each => each.is_required)
+    invariant covered == gains(ranked[..at]) + gains(ranked[at..].filter(each => each.is_required))
+    invariant every earlier in 0..at { not is_enough(ranked, earlier, limit) }
+    invariant if limit is :count(wanted) { required.size <= count <= max(wanted, required.size) }
+
+    prove count == kept(ranked, at).size
+      and covered == gains(kept(ranked, at))
+      and whole == gains(ranked)
+    if is_reached(limit, count, covered, whole) { return at }
+    if not candidate.is_required {
       count += 1
       covered += weight(candidate)
     }
   }
 
-  choice
+  ranked.size
 }
 
 // What a category adds to a share. A loss adds nothing, or it could shrink the whole to zero or
@@ -63,5 +93,26 @@ fn is_reached(limit: Limit, count: Int, covered: i128, whole: i128) -> Bool {
     :count(wanted) => count >= wanted
     // A Percent's units are hundredths.
     :percent(share) => count >= 1 and covered * 10_000 >= whole * share.units
+  }
+}
+
+// The leaders above a cut, and the required categories below it.
+spec fn kept<C: Copy + Owned>(ranked: [Candidate<C>], cut: Int) -> [Candidate<C>] {
+  require 0 <= cut <= ranked.size
+
+  ranked[..cut] + ranked[cut..].filter(candidate => candidate.is_required)
+}
+
+spec fn gains<C: Copy + Owned>(candidates: [Candidate<C>]) -> Int {
+  candidates.sum(candidate => if candidate.total > 0 { candidate.total } else { 0 })
+}
+
+spec fn is_enough<C: Copy + Owned>(ranked: [Candidate<C>], cut: Int, limit: Limit) -> Bool {
+  require 0 <= cut <= ranked.size
+
+  shown = kept(ranked, cut)
+  match limit {
+    :count(wanted) => shown.size >= wanted
+    :percent(share) => shown.size > 0 and gains(shown) * 100 * 100 >= gains(ranked) * share.units
   }
 }

@@ -18,6 +18,9 @@ pub fn rank<C: Key + Copy + Owned, S: Key + Copy + Owned>(
 ) -> List<Candidate<C>> {
   claim is_permutation(result.map(candidate => candidate.category), tally.rows.keys())
   claim every candidate in result { candidate.is_required == required.has(candidate.category) }
+  claim every i in 0..result.size {
+    every j in 0..i { result[j].score >= result[i].score }
+  }
 
   candidates = tally.rows.map((category, row) => {
     total = row.total()
