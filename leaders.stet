@@ -239,13 +239,7 @@ fn chart_of<C: Key + Copy + Owned, S: Key + Copy + Owned>(
 
   chosen = choice.choose(ranking.rank(tally, rank_by, Set.of(required)), limit)
   prove is_permutation(chosen.shown + chosen.folded, tally.rows.keys())
-  prove (chosen.shown + chosen.folded).all_distinct(c => c)
-  prove chosen.shown.all_distinct(c => c)
-  prove every c: C {
-    tally.rows.has(c) == (chosen.shown.has(c) or chosen.folded.has(c))
-  }
-
-  prove every c in chosen.folded { not chosen.shown.has(c) }
+  proof tally.is_split_into(chosen.shown, chosen.folded)
   series = split_series(tally, chosen.shown)
   tally.remove_all(chosen.shown)
   proof tally.has_the_rest(old tally, chosen.shown, chosen.folded)

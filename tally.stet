@@ -137,6 +137,14 @@ proof fn Tally.totals_by_category(self, categories: [C], series: S) {
   permutation_sum(categories, @rows.keys(), c => @amount(c, series))
 }
 
+// If two lists share out a tally's categories, then each category is in just one of them, once.
+pub proof fn Tally.is_split_into(self, first: [C], second: [C]) {
+  require is_permutation(first + second, @rows.keys())
+  claim (first + second).all_distinct(c => c) and first.all_distinct(c => c)
+  claim every c: C { @rows.has(c) == (first.has(c) or second.has(c)) }
+  claim every c in second { not first.has(c) }
+}
+
 // If a tally's categories were split in two and one part was removed, it holds just the other.
 pub proof fn Tally.has_the_rest(self, before: Tally<C, S>, removed: [C], rest: [C]) {
   require is_permutation(removed + rest, before.rows.keys())
