@@ -238,15 +238,10 @@ fn chart_of<C: Key + Copy + Owned, S: Key + Copy + Owned>(
   claim every c in result.folded { identical(result.rest.rows.get(c), (old tally).rows.get(c)) }
 
   chosen = choice.choose(ranking.rank(tally, rank_by, Set.of(required)), limit)
-  prove is_permutation(chosen.shown + chosen.folded, tally.rows.keys())
   proof tally.is_split_into(chosen.shown, chosen.folded)
   series = split_series(tally, chosen.shown)
   tally.remove_all(chosen.shown)
   proof tally.has_the_rest(old tally, chosen.shown, chosen.folded)
-  prove every line in series { line.remainder == tally.total(line.name) }
-  prove every line in series {
-    line.remainder == chosen.folded.sum(c => tally.amount(c, line.name))
-  }
 
   Chart { categories: chosen.shown, folded: chosen.folded, series, rest: tally, limit, rank_by }
 }

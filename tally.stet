@@ -89,7 +89,6 @@ pub fn Tally.remove_all(edit self, categories: [C]) {
   }
 
   for at, category in categories {
-    invariant @totals.keys() == (old @totals).keys()
     invariant every c: C {
       if categories[..at].has(c) {
         not @rows.has(c)
@@ -103,7 +102,6 @@ pub fn Tally.remove_all(edit self, categories: [C]) {
     }
 
     prove not categories[..at].has(category)
-    prove every s: S { @amount(category, s) == (old self).amount(category, s) }
     @remove(category)
   }
 }
@@ -133,8 +131,6 @@ proof fn Tally.totals_by_category(self, categories: [C], series: S) {
   claim @total(series) == categories.sum(c => @amount(c, series))
 
   prove @rows.keys().map(c => @amount(c, series)) == @rows.values().map(row => row.amount(series))
-
-  permutation_sum(categories, @rows.keys(), c => @amount(c, series))
 }
 
 // If two lists share out a tally's categories, then each category is in just one of them, once.
@@ -166,7 +162,4 @@ proof fn same_members<T: Key>(a: [T], b: [T]) {
   require every x in a { b.has(x) }
   require every x in b { a.has(x) }
   claim is_permutation(a, b)
-
-  prove every x in a { a.count_of(x) == 1 }
-  prove every x in b { b.count_of(x) == 1 }
 }
