@@ -77,15 +77,17 @@ pub fn Tally.add(edit self, category: read C, series: read S, amount: Int) {
 // Takes some categories out, and their amounts out of the totals. Every series stays, even if that
 // leaves it empty.
 pub fn Tally.remove_all(edit self, categories: [C]) {
-  proved require categories.all_distinct(c => c)
-
   claim every c: C {
     if categories.has(c) { not @rows.has(c) } else { identical(@rows.get(c), (old @rows).get(c)) }
   }
 
   claim @totals.keys() == (old @totals).keys()
-  claim every s: S {
-    @total(s) == (old self).total(s) - categories.sum(c => (old self).amount(c, s))
+
+  // This isn't a `proved require`, which every importer's release would have to prove again.
+  claim if categories.all_distinct(c => c) {
+    every s: S {
+      @total(s) == (old self).total(s) - categories.sum(c => (old self).amount(c, s))
+    }
   }
 
   for at, category in categories {
@@ -97,11 +99,13 @@ pub fn Tally.remove_all(edit self, categories: [C]) {
       }
     }
 
-    invariant every s: S {
-      @total(s) == (old self).total(s) - categories[..at].sum(c => (old self).amount(c, s))
+    invariant if categories.all_distinct(c => c) {
+      every s: S {
+        @total(s) == (old self).total(s) - categories[..at].sum(c => (old self).amount(c, s))
+      }
     }
 
-    prove not categories[..at].has(category)
+    prove if categories.all_distinct(c => c) { not categories[..at].has(category) }
     @remove(category)
   }
 }
