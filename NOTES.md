@@ -12,3 +12,10 @@
 4. A category that I require is never folded.
 5. I get the leaders: as many as my limit asks for, and none passed over for a smaller one that I didn't require.
 6. Opening the remainder shows what was folded into it, with nothing lost or counted twice.
+
+## Other rules
+- For a best showing, a series in which a category has no records counts as zero, just as the chart shows it.
+- A required category with no records loses ties to those that have some. Among themselves, such categories keep the order they were given in.
+- The limit is kept even if that leaves just one category in the remainder.
+- A share of 100% still folds trailing categories whose totals are zero or negative.
+- In an opened remainder, a share is of that remainder and not of the first chart.
