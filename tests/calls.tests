@@ -1,0 +1,66 @@
+// A caller's function may be slow, or have effects, so it matters how often it's called.
+
+import leaders { Limit, Ranking }
+
+type Field = category | series | amount
+
+data Unreadable { record: Int, field: Field }
+
+// With so few values, records often repeat a category, a series or a whole cell.
+type Few = Int where -1 <= it <= 2
+
+data Record { category: Few, series: Few, amount: Few }
+
+test "each function is called once for each record, and never by expand" (
+  records: List<Record>,
+  limit: Limit,
+  rank_by: Ranking,
+  required: List<Few>,
+) {
+  positions = List.filled_by(records.size, at => at)
+  var categories = List<Int>(), series = List<Int>(), amounts = List<Int>()
+  chart = leaders.summarize(
+    positions,
+    at => {
+      categories.push(at)
+      records[at].category
+    },
+    at => {
+      series.push(at)
+      records[at].series
+    },
+    at => {
+      amounts.push(at)
+      records[at].amount
+    },
+    limit,
+    rank_by,
+    required,
+  )
+
+  _ = chart.expand()
+  expect categories == positions and series == positions and amounts == positions
+}
+
+// Notes the call, and fails if it's the one that should.
+fn read_field(edit calls: List<Int>, record: Int, field: Field, bad: Unreadable) -> Int {
+  calls.push(record)
+  if record == bad.record and field == bad.field { fail Unreadable { record, field } }
+  record
+}
+
+test "a failure in any function is passed on, and ends the calls" {
+  bad = Unreadable { record: each(0..3), field: each(Field.all) }
+  var categories = List<Int>(), series = List<Int>(), amounts = List<Int>()
+  expect leaders.summarize(
+    [0, 1, 2],
+    record => read_field(edit categories, record, :category, bad),
+    record => read_field(edit series, record, :series, bad),
+    record => read_field(edit amounts, record, :amount, bad),
+    :count(1),
+  ) fails Unreadable { record: bad.record, field: bad.field }
+
+  for calls in [categories, series, amounts] {
+    expect calls.all(record => record <= bad.record and calls.count(other => other == record) == 1)
+  }
+}
