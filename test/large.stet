@@ -1,19 +1,84 @@
-// Runs the package on far more data than a chart would have, and checks that the totals hold.
+// Runs the package on far more data than a chart would have, and checks which categories it chose,
+// their order and every amount.
 
-import leaders { Chart, Limit }
+import leaders { Chart, Limit, Ranking, Series }
 import random
 
 data Record { category: Text, series: Int, amount: Int }
 
-fn check_totals(chart: Chart<Text, Int>, totals: [i128]) {
-  for series in chart.series {
-    if series.amounts.sum() + series.remainder != totals[series.name] {
-      panic("series {series.name} doesn't add up")
+// What the chart should make of one category. Its `cells` are by series.
+data Row { category: Text, cells: Map<Int, i128>, total: i128, best: i128 }
+
+// The rows are in the order that their categories were first seen.
+fn rows_of(records: [Record], series_count: Int) -> List<Row> {
+  records.group_by(record => record.category).map((category, own) => {
+    var cells = Map<Int, i128>()
+    for record in own { cells.get_or_insert(record.series, 0) += record.amount }
+    var showings = cells.values()
+    if showings.size < series_count { showings.push(0) }
+    Row { category, cells, total: showings.sum(), best: showings.max() else 0 }
+  })
+}
+
+// The sort is stable, so rows that tie stay in their order.
+fn ranked(rows: [Row], rank_by: Ranking) -> List<Row> {
+  match rank_by {
+    :total => rows.sorted_by(row => -row.total)
+    :best_showing => rows.sorted_by(row => (-row.best, -row.total))
+  }
+}
+
+fn shown_count(order: [Row], limit: Limit) -> Int {
+  match limit {
+    :count(count) => min(count, order.size)
+    :percent(share) => {
+      whole = order.sum(row => max(row.total, 0))
+      var covered = i128(0)
+      for at, row in order {
+        covered += max(row.total, 0)
+        if covered * 100 * 100 >= whole * share.units { return at + 1 }
+      }
+
+      order.size
     }
   }
 }
 
-fn run(record_count: Size, category_count: Int, series_count: Int, limit: Limit) {
+fn series_sums(rows: [Row], series_count: Size) -> List<i128> {
+  var sums = List.filled(series_count, i128(0))
+  for row in rows {
+    for series, amount in row.cells { sums[series] += amount }
+  }
+
+  sums
+}
+
+// Returns the number of categories that are shown.
+fn check(chart: Chart<Text, Int>, order: [Row], series_count: Size, limit: Limit) -> Int {
+  cut = shown_count(order, limit)
+  shown = order[..cut]
+  folded = order[cut..]
+  if chart.categories != shown.map(row => row.category) { panic("the leaders are wrong") }
+  if chart.folded != folded.map(row => row.category) { panic("the folded categories are wrong") }
+
+  totals = series_sums(order, series_count)
+  remainders = series_sums(folded, series_count)
+  if chart.series.size != series_count { panic("the number of series is wrong") }
+  for name, series in chart.series {
+    amounts = shown.map(row => row.cells.get(name) else 0)
+    if series != Series { name, amounts, remainder: remainders[name], total: totals[name] } {
+      panic("series {name} has a wrong name or amount")
+    }
+
+    if series.amounts.sum() + series.remainder != totals[name] {
+      panic("series {name} doesn't add up")
+    }
+  }
+
+  cut
+}
+
+fn run(record_count: Size, category_count: Int, series_count: Size, limit: Limit) {
   var rng = random.new(1)
   records = List.filled_by(record_count, at => Record {
     category: "category {rng.below(category_count)}",
@@ -21,27 +86,28 @@ fn run(record_count: Size, category_count: Int, series_count: Int, limit: Limit)
     amount: rng.below(1000) - 100,
   })
 
-  var totals = List.filled(series_count, i128(0))
-  for record in records { totals[record.series] += record.amount }
+  rows = rows_of(records, series_count)
+  for rank_by in Ranking.all {
+    started = Clock.monotonic()
+    chart = leaders.summarize(
+      records,
+      record => record.category,
+      record => record.series,
+      record => record.amount,
+      limit,
+      rank_by,
+    )
+    summarized = Clock.monotonic()
+    inner = chart.expand() else panic("there should be a remainder")
+    expanded = Clock.monotonic()
 
-  started = Clock.monotonic()
-  chart = leaders.summarize(
-    records,
-    record => record.category,
-    record => record.series,
-    record => record.amount,
-    limit,
-    :best_showing,
-  )
-  summarized = Clock.monotonic()
-  inner = chart.expand() else panic("there should be a remainder")
-  expanded = Clock.monotonic()
-
-  check_totals(chart, totals)
-  check_totals(inner, chart.series.map(series => series.remainder))
-  Console.print(
-    "{record_count} records, up to {category_count} categories, {series_count} series: summarized in {summarized - started}, expanded in {expanded - summarized}"
-  )
+    order = ranked(rows, rank_by)
+    cut = check(chart, order, series_count, limit)
+    _ = check(inner, order[cut..], series_count, limit)
+    Console.print(
+      "{record_count} records, up to {category_count} categories, {series_count} series, by {rank_by.name}: summarized in {summarized - started}, expanded in {expanded - summarized}"
+    )
+  }
 }
 
 fn main() {
