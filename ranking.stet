@@ -10,6 +10,18 @@ pub type Ranking =
 
 pub data Candidate<C> { category: C, score: i128, total: i128, arrival: Int, is_required: Bool }
 
+// For claims: what a category is ranked by first.
+pub spec fn score_of<C: Key + Copy + Owned, S: Key + Copy + Owned>(
+  tally: Tally<C, S>,
+  category: read C,
+  rank_by: Ranking,
+) -> Int {
+  match rank_by {
+    :total => tally.category_total(category)
+    :best_showing => tally.best_showing(category)
+  }
+}
+
 // Returns every category, the leader first. Those that tie are in the order they were first seen.
 pub fn rank<C: Key + Copy + Owned, S: Key + Copy + Owned>(
   tally: Tally<C, S>,
@@ -18,19 +30,43 @@ pub fn rank<C: Key + Copy + Owned, S: Key + Copy + Owned>(
 ) -> List<Candidate<C>> {
   claim is_permutation(result.map(candidate => candidate.category), tally.rows.keys())
   claim every candidate in result { candidate.is_required == required.has(candidate.category) }
+  claim every candidate in result {
+    candidate.total == tally.category_total(candidate.category)
+      and candidate.score == score_of(tally, candidate.category, rank_by)
+  }
+
   claim every i in 0..result.size {
     every j in 0..i { result[j].score >= result[i].score }
   }
 
-  candidates = tally.rows.map((category, row) => {
+  candidates_of(tally, rank_by, required)
+    .sorted_by(candidate => (-candidate.score, -candidate.total, candidate.arrival))
+}
+
+// Scores each category.
+fn candidates_of<C: Key + Copy + Owned, S: Key + Copy + Owned>(
+  tally: Tally<C, S>,
+  rank_by: Ranking,
+  required: Set<C>,
+) -> List<Candidate<C>> {
+  claim result.map(candidate => candidate.category) == tally.rows.keys()
+  claim every candidate in result { candidate.is_required == required.has(candidate.category) }
+  claim every candidate in result { candidate.total == tally.category_total(candidate.category) }
+  claim every candidate in result {
+    candidate.score == score_of(tally, candidate.category, rank_by)
+  }
+
+  tally.rows.map((category, row) => {
     total = row.total()
     score = match rank_by {
       :total => total
       :best_showing => row.best_showing(tally.totals.size)
     }
 
+    prove tally.rows.get(category) is some(own) and identical(own, row)
+    prove total == tally.category_total(category)
+    proof tally.row_has_best_showing(category, row)
+    prove score == score_of(tally, category, rank_by)
     Candidate { category, score, total, arrival: row.arrival, is_required: required.has(category) }
   })
-
-  candidates.sorted_by(candidate => (-candidate.score, -candidate.total, candidate.arrival))
 }

@@ -11,6 +11,13 @@ pub type Tally<C: Key + Copy + Owned, S: Key + Copy + Owned> {
     (@totals.get(series) else 0) == @rows.values().sum(row => row.amount(series))
   }
 
+  // A row only has amounts in series that have a total.
+  claim every category: C {
+    every series: S {
+      if @rows.get(category) is some(row) and row.amounts.has(series) { @totals.has(series) }
+    }
+  }
+
 // One category's amounts. A series in which it has no records takes no room.
 pub data Row<S: Key + Copy + Owned> {
   // How many other categories were seen before this one.
@@ -40,6 +47,20 @@ pub fn Tally.amount(self, category: read C, series: read S) -> i128 {
 }
 
 pub fn Tally.total(self, series: read S) -> i128 { @totals.get(series) else 0 }
+
+// For claims: a category's sum over all the series.
+pub spec fn Tally.category_total(self, category: read C) -> Int {
+  if @rows.get(category) is some(row) { row.amounts.values().sum() } else { 0 }
+}
+
+// For claims: a category's largest amount in any series, or zero if there are no series.
+pub spec fn Tally.best_showing(self, category: read C) -> Int {
+  claim every s in @totals.keys() { @amount(category, s) <= result }
+  claim @totals.is_empty() or any s in @totals.keys() { @amount(category, s) == result }
+  claim if @totals.is_empty() { result == 0 }
+
+  @totals.keys().map(s => @amount(category, s)).max() else 0
+}
 
 // Makes sure that a category has a row, even if it has no records.
 pub fn Tally.include(edit self, category: read C) {
@@ -135,6 +156,26 @@ proof fn Tally.totals_by_category(self, categories: [C], series: S) {
   claim @total(series) == categories.sum(c => @amount(c, series))
 
   prove @rows.keys().map(c => @amount(c, series)) == @rows.values().map(row => row.amount(series))
+}
+
+// A row's own amounts and the number of series are enough to find its best showing.
+pub proof fn Tally.row_has_best_showing(self, category: C, row: Row<S>) {
+  require @rows.get(category) is some(own) and identical(own, row)
+  claim row.best_showing(@totals.size) == @best_showing(category)
+
+  prove every s in row.amounts.keys() { @totals.keys().has(s) }
+
+  pigeonhole(row.amounts.keys(), s => s, @totals.keys())
+  if every s in @totals.keys() { row.amounts.keys().has(s) } {
+    pigeonhole(@totals.keys(), s => s, row.amounts.keys())
+  }
+
+  prove (row.amounts.size < @totals.size) == any s in @totals.keys() { not row.amounts.has(s) }
+  prove every s: S { @amount(category, s) == row.amount(s) }
+  prove every s in @totals.keys() { row.amount(s) <= row.best_showing(@totals.size) }
+  prove @best_showing(category) <= row.best_showing(@totals.size)
+  prove every s, amount in row.amounts { amount <= @best_showing(category) }
+  prove @best_showing(category) >= row.best_showing(@totals.size)
 }
 
 // If two lists share out a tally's categories, then each category is in just one of them, once.
