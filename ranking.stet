@@ -22,6 +22,23 @@ pub spec fn score_of<C: Key + Copy + Owned, S: Key + Copy + Owned>(
   }
 }
 
+// For claims: whether one category may be listed before another. The higher score goes first, then
+// the higher total, and then the one that was seen first.
+pub spec fn may_precede<C: Key + Copy + Owned, S: Key + Copy + Owned>(
+  tally: Tally<C, S>,
+  first: read C,
+  second: read C,
+  rank_by: Ranking,
+) -> Bool {
+  if score_of(tally, first, rank_by) != score_of(tally, second, rank_by) {
+    score_of(tally, first, rank_by) > score_of(tally, second, rank_by)
+  } else if tally.category_total(first) != tally.category_total(second) {
+    tally.category_total(first) > tally.category_total(second)
+  } else {
+    tally.arrival(first) <= tally.arrival(second)
+  }
+}
+
 // Returns every category, the leader first. Those that tie are in the order they were first seen.
 pub fn rank<C: Key + Copy + Owned, S: Key + Copy + Owned>(
   tally: Tally<C, S>,
@@ -39,8 +56,14 @@ pub fn rank<C: Key + Copy + Owned, S: Key + Copy + Owned>(
     every j in 0..i { result[j].score >= result[i].score }
   }
 
-  candidates_of(tally, rank_by, required)
-    .sorted_by(candidate => (-candidate.score, -candidate.total, candidate.arrival))
+  claim every i in 0..result.size {
+    every j in 0..i {
+      may_precede(tally, result[j].category, result[i].category, rank_by)
+    }
+  }
+
+  candidates = candidates_of(tally, rank_by, required)
+  candidates.sorted_by(candidate => (-candidate.score, -candidate.total, candidate.arrival))
 }
 
 // Scores each category.
@@ -51,6 +74,7 @@ fn candidates_of<C: Key + Copy + Owned, S: Key + Copy + Owned>(
 ) -> List<Candidate<C>> {
   claim result.map(candidate => candidate.category) == tally.rows.keys()
   claim every candidate in result { candidate.is_required == required.has(candidate.category) }
+  claim every candidate in result { candidate.arrival == tally.arrival(candidate.category) }
   claim every candidate in result { candidate.total == tally.category_total(candidate.category) }
   claim every candidate in result {
     candidate.score == score_of(tally, candidate.category, rank_by)

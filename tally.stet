@@ -62,6 +62,11 @@ pub spec fn Tally.best_showing(self, category: read C) -> Int {
   @totals.keys().map(s => @amount(category, s)).max() else 0
 }
 
+// For claims: how many other categories were seen before this one.
+pub spec fn Tally.arrival(self, category: read C) -> Int {
+  if @rows.get(category) is some(row) { row.arrival } else { @rows.size }
+}
+
 // Makes sure that a category has a row, even if it has no records.
 pub fn Tally.include(edit self, category: read C) {
   claim every c: C { @rows.has(c) == (c == category or (old @rows).has(c)) }
@@ -174,7 +179,7 @@ pub proof fn Tally.row_has_best_showing(self, category: C, row: Row<S>) {
   prove every s: S { @amount(category, s) == row.amount(s) }
   prove every s in @totals.keys() { row.amount(s) <= row.best_showing(@totals.size) }
   prove @best_showing(category) <= row.best_showing(@totals.size)
-  prove every s, amount in row.amounts { amount <= @best_showing(category) }
+  prove every _, amount in row.amounts { amount <= @best_showing(category) }
   prove @best_showing(category) >= row.best_showing(@totals.size)
 }
 
