@@ -45,6 +45,8 @@ pub type Chart<C: Key + Copy + Owned, S: Key + Copy + Owned> {
   rest: Tally<C, S>,
   limit: Limit,
   rank_by: Ranking,
+  // What the chart was chosen from, with both the shown and the folded categories.
+  whole: ProofOnly<Tally<C, S>>,
 }
   // Every series has an amount for each category, and adds up to its total.
   claim every line in @series {
@@ -63,11 +65,22 @@ pub type Chart<C: Key + Copy + Owned, S: Key + Copy + Owned> {
   claim is_permutation(@folded, @rest.rows.keys())
   claim @series.map(line => line.name) == @rest.totals.keys()
   claim every line in @series { line.remainder == @rest.total(line.name) }
+  claim @rest.totals.keys() == @whole.totals.keys()
+  claim every c in @folded { identical(@rest.rows.get(c), @whole.rows.get(c)) }
 
 // For claims: how much of a series' remainder comes from one category.
 pub spec fn Chart.folded_amount(self, category: read C, series: read S) -> Int {
   @rest.amount(category, series)
 }
+
+// For claims: the sum over all the series of a category that's shown or folded.
+pub spec fn Chart.total_of(self, category: read C) -> Int { @whole.category_total(category) }
+
+// For claims: its largest amount in any one series.
+pub spec fn Chart.best_showing_of(self, category: read C) -> Int { @whole.best_showing(category) }
+
+// For claims: a number that's lower for a category that was seen earlier.
+pub spec fn Chart.arrival_of(self, category: read C) -> Int { @whole.arrival(category) }
 
 // Adds up the records, and chooses one set of categories for all the series. Each function is
 // called once for each record, and a failure in one is passed on.
@@ -129,8 +142,48 @@ pub fn summarize<R, C: Key + Copy + Owned, S: Key + Copy + Owned, E>(
     every c in required { result.categories.has(c) }
   }
 
+  // What a category is ranked by comes from its own records.
+  claim if succeeds {
+    every c: C {
+      result.total_of(c) == records.sum(r => if category(r) == c { amount(r) } else { 0 })
+    }
+  }
+
+  claim if succeeds {
+    every c: C {
+      showings = result.series.map(line => {
+        records.sum(r => if category(r) == c and series(r) == line.name { amount(r) } else { 0 })
+      })
+
+      if showings.is_empty() {
+        result.best_showing_of(c) == 0
+      } else {
+        showings.has(result.best_showing_of(c))
+          and every showing in showings { showing <= result.best_showing_of(c) }
+      }
+    }
+  }
+
+  // Categories arrive in the order of the records, and then in that of `required`.
+  claim if succeeds {
+    arrivals = first_seen(records.map(r => category(r)) + required)
+    every at, c in arrivals { result.arrival_of(c) == at }
+  }
+
+  claim if succeeds {
+    result.series.map(line => line.name) == first_seen(records.map(r => series(r)))
+  }
+
   var tally = Tally<C, S>.new()
   for at, record in records {
+    invariant tally.rows.keys() == first_seen(records[..at].map(r => category(r)))
+    invariant tally.totals.keys() == first_seen(records[..at].map(r => series(r)))
+    invariant tally.is_in_arrival_order()
+    invariant every c: C {
+      tally.category_total(c)
+        == records[..at].sum(r => if category(r) == c { amount(r) } else { 0 })
+    }
+
     invariant every c: C {
       tally.rows.has(c) == records[..at].any(r => category(r) == c)
     }
@@ -164,11 +217,21 @@ pub fn summarize<R, C: Key + Copy + Owned, S: Key + Copy + Owned, E>(
     }
 
     invariant identical(tally.totals, counted.totals)
+    invariant every c: C { tally.category_total(c) == counted.category_total(c) }
+    invariant tally.rows.keys() == first_seen(records.map(r => category(r)) + required[..at])
+    invariant tally.is_in_arrival_order()
 
     tally.include(wanted)
   }
 
   chart_of(tally, limit, rank_by, required)
+}
+
+// For claims: the items without their repeats, in the order that they first come.
+pub spec fn first_seen<T: Exact + Equal>(items: [T]) -> [T] {
+  last = items.last() else return []
+  earlier = first_seen(items[..items.size - 1])
+  if earlier.has(last) { earlier } else { earlier + [last] }
 }
 
 // Whether anything was folded. A remainder of zero doesn't tell you, since amounts can cancel out.
@@ -216,6 +279,15 @@ pub fn Chart.expand(
     }
   }
 
+  // A category is ranked by the same numbers as before.
+  claim if result is some(inner) {
+    every c in @folded {
+      inner.total_of(c) == @total_of(c)
+        and inner.best_showing_of(c) == @best_showing_of(c)
+        and inner.arrival_of(c) == @arrival_of(c)
+    }
+  }
+
   if not @has_remainder() { return none }
   chart_of(@rest, limit else @limit, rank_by else @rank_by, required)
 }
@@ -236,6 +308,7 @@ fn chart_of<C: Key + Copy + Owned, S: Key + Copy + Owned>(
   }
 
   claim every c in result.folded { identical(result.rest.rows.get(c), (old tally).rows.get(c)) }
+  claim identical(result.whole, old tally)
 
   chosen = choice.choose(ranking.rank(tally, rank_by, Set.of(required)), limit)
   proof tally.is_split_into(chosen.shown, chosen.folded)
@@ -243,7 +316,15 @@ fn chart_of<C: Key + Copy + Owned, S: Key + Copy + Owned>(
   tally.remove_all(chosen.shown)
   proof tally.has_the_rest(old tally, chosen.shown, chosen.folded)
 
-  Chart { categories: chosen.shown, folded: chosen.folded, series, rest: tally, limit, rank_by }
+  Chart {
+    categories: chosen.shown,
+    folded: chosen.folded,
+    series,
+    rest: tally,
+    limit,
+    rank_by,
+    whole: proof_only(old tally),
+  }
 }
 
 // Divides each series' total between the shown categories and the remainder.

@@ -67,6 +67,11 @@ pub spec fn Tally.arrival(self, category: read C) -> Int {
   if @rows.get(category) is some(row) { row.arrival } else { @rows.size }
 }
 
+// For claims: whether each row's arrival is its position, as it is until one is removed.
+pub spec fn Tally.is_in_arrival_order(self) -> Bool {
+  every at, category in @rows.keys() { @arrival(category) == at }
+}
+
 // Makes sure that a category has a row, even if it has no records.
 pub fn Tally.include(edit self, category: read C) {
   claim every c: C { @rows.has(c) == (c == category or (old @rows).has(c)) }
@@ -75,6 +80,10 @@ pub fn Tally.include(edit self, category: read C) {
   }
 
   claim identical(@totals, old @totals)
+  claim every c: C { @category_total(c) == (old self).category_total(c) }
+  claim @rows.keys()
+    == if (old @rows).has(category) { (old @rows).keys() } else { (old @rows).keys() + [category] }
+  claim if (old self).is_in_arrival_order() { @is_in_arrival_order() }
 
   if not @rows.has(category) {
     @rows[category] = Row { arrival: @rows.size, amounts: Map() }
@@ -94,6 +103,21 @@ pub fn Tally.add(edit self, category: read C, series: read S, amount: Int) {
         == (old self).amount(c, s) + if c == category and s == series { amount } else { 0 }
     }
   }
+
+  claim every c: C {
+    @category_total(c) == (old self).category_total(c) + if c == category { amount } else { 0 }
+  }
+
+  claim @totals.keys()
+    == if (old @totals).has(series) {
+      (old @totals).keys()
+    } else {
+      (old @totals).keys() + [series]
+    }
+
+  claim @rows.keys()
+    == if (old @rows).has(category) { (old @rows).keys() } else { (old @rows).keys() + [category] }
+  claim if (old self).is_in_arrival_order() { @is_in_arrival_order() }
 
   edit row = @rows.get_or_insert(category, Row { arrival: @rows.size, amounts: Map() })
   row.amounts.get_or_insert(series, 0) += amount
