@@ -16,7 +16,7 @@ pub type Limit =
 pub data Choice<C> { shown: List<C>, folded: List<C> }
 
 // Shows the required categories, and then the leaders among the others until the limit is reached.
-pub fn choose<C: Copy + Owned>(ranked: [Candidate<C>], limit: Limit) -> Choice<C> {
+pub fn choose<C: Key + Copy + Owned>(ranked: [Candidate<C>], limit: Limit) -> Choice<C> {
   spec required_count = ranked.count(candidate => candidate.is_required)
 
   claim is_permutation(result.shown + result.folded, ranked.map(candidate => candidate.category))
@@ -31,12 +31,7 @@ pub fn choose<C: Copy + Owned>(ranked: [Candidate<C>], limit: Limit) -> Choice<C
 
   // Both lists are what you get by cutting the ranking at the first place that's enough.
   claim any cut in 0..=ranked.size {
-    result.shown == kept(ranked, cut).map(candidate => candidate.category)
-      and result.folded == ranked[cut..]
-        .filter(candidate => not candidate.is_required)
-        .map(candidate => candidate.category)
-      and (cut == ranked.size or is_enough(ranked, cut, limit))
-      and every earlier in 0..cut { not is_enough(ranked, earlier, limit) }
+    result.is_cut_at(ranked, cut) and is_first_enough(ranked, cut, limit)
   }
 
   cut = first_cut(ranked, limit)
@@ -94,6 +89,32 @@ fn is_reached(limit: Limit, count: Int, covered: i128, whole: i128) -> Bool {
     // A Percent's units are hundredths.
     :percent(share) => count >= 1 and covered * 10_000 >= whole * share.units
   }
+}
+
+// For claims: whether this shows the leaders above a cut, and folds what it may of those below it.
+pub spec fn Choice.is_cut_at<C: Key + Copy + Owned>(
+  self,
+  ranked: [Candidate<C>],
+  cut: Int,
+) -> Bool {
+  require 0 <= cut <= ranked.size
+
+  @shown == kept(ranked, cut).map(candidate => candidate.category)
+    and @folded == ranked[cut..]
+      .filter(candidate => not candidate.is_required)
+      .map(candidate => candidate.category)
+}
+
+// For claims: whether a cut is the first that reaches the limit, or else keeps everything.
+pub spec fn is_first_enough<C: Copy + Owned>(
+  ranked: [Candidate<C>],
+  cut: Int,
+  limit: Limit,
+) -> Bool {
+  require 0 <= cut <= ranked.size
+
+  (cut == ranked.size or is_enough(ranked, cut, limit))
+    and every earlier in 0..cut { not is_enough(ranked, earlier, limit) }
 }
 
 // The leaders above a cut, and the required categories below it.

@@ -4,6 +4,7 @@
 pub module
 
 import ./choice
+import ./leading
 import ./ranking
 import ./tally { Tally }
 
@@ -82,6 +83,15 @@ pub spec fn Chart.best_showing_of(self, category: read C) -> Int { @whole.best_s
 // For claims: a number that's lower for a category that was seen earlier.
 pub spec fn Chart.arrival_of(self, category: read C) -> Int { @whole.arrival(category) }
 
+// For claims: both lists are in rank order, and no folded category ranks above a shown one that
+// isn't required. The higher score ranks first, then the higher total, then the earlier arrival.
+pub spec fn Chart.follows_ranking(self, rank_by: Ranking, required: [C]) -> Bool {
+  leading.follows_ranking(@whole, @categories, @folded, rank_by, required)
+}
+
+// For claims: the ranking that `expand` keeps.
+pub spec fn Chart.kept_ranking(self) -> Ranking { @rank_by }
+
 // Adds up the records, and chooses one set of categories for all the series. Each function is
 // called once for each record, and a failure in one is passed on.
 //
@@ -140,6 +150,11 @@ pub fn summarize<R, C: Key + Copy + Owned, S: Key + Copy + Owned, E>(
 
   claim if succeeds {
     every c in required { result.categories.has(c) }
+  }
+
+  // The leaders are shown, by the ranking that was asked for.
+  claim if succeeds {
+    result.follows_ranking(rank_by, required) and result.kept_ranking() == rank_by
   }
 
   // What a category is ranked by comes from its own records.
@@ -279,6 +294,12 @@ pub fn Chart.expand(
     }
   }
 
+  // The remainder's leaders are shown, by the ranking that was given or else kept.
+  claim if result is some(inner) {
+    inner.kept_ranking() == (rank_by else @kept_ranking())
+      and inner.follows_ranking(inner.kept_ranking(), required)
+  }
+
   // A category is ranked by the same numbers as before.
   claim if result is some(inner) {
     every c in @folded {
@@ -309,8 +330,9 @@ fn chart_of<C: Key + Copy + Owned, S: Key + Copy + Owned>(
 
   claim every c in result.folded { identical(result.rest.rows.get(c), (old tally).rows.get(c)) }
   claim identical(result.whole, old tally)
+  claim result.follows_ranking(rank_by, required) and result.rank_by == rank_by
 
-  chosen = choice.choose(ranking.rank(tally, rank_by, Set.of(required)), limit)
+  chosen = leading.leaders_of(tally, limit, rank_by, required)
   proof tally.is_split_into(chosen.shown, chosen.folded)
   series = split_series(tally, chosen.shown)
   tally.remove_all(chosen.shown)

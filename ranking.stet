@@ -30,6 +30,8 @@ pub spec fn may_precede<C: Key + Copy + Owned, S: Key + Copy + Owned>(
   second: read C,
   rank_by: Ranking,
 ) -> Bool {
+  opaque
+
   if score_of(tally, first, rank_by) != score_of(tally, second, rank_by) {
     score_of(tally, first, rank_by) > score_of(tally, second, rank_by)
   } else if tally.category_total(first) != tally.category_total(second) {
