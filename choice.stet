@@ -118,17 +118,17 @@ pub spec fn is_first_enough<C: Copy + Owned>(
 }
 
 // The leaders above a cut, and the required categories below it.
-spec fn kept<C: Copy + Owned>(ranked: [Candidate<C>], cut: Int) -> [Candidate<C>] {
+pub spec fn kept<C: Copy + Owned>(ranked: [Candidate<C>], cut: Int) -> [Candidate<C>] {
   require 0 <= cut <= ranked.size
 
   ranked[..cut] + ranked[cut..].filter(candidate => candidate.is_required)
 }
 
-spec fn gains<C: Copy + Owned>(candidates: [Candidate<C>]) -> Int {
+pub spec fn gains<C: Copy + Owned>(candidates: [Candidate<C>]) -> Int {
   candidates.sum(candidate => if candidate.total > 0 { candidate.total } else { 0 })
 }
 
-spec fn is_enough<C: Copy + Owned>(ranked: [Candidate<C>], cut: Int, limit: Limit) -> Bool {
+pub spec fn is_enough<C: Copy + Owned>(ranked: [Candidate<C>], cut: Int, limit: Limit) -> Bool {
   require 0 <= cut <= ranked.size
 
   shown = kept(ranked, cut)

@@ -89,6 +89,15 @@ pub spec fn Chart.follows_ranking(self, rank_by: Ranking, required: [C]) -> Bool
   leading.follows_ranking(@whole, @categories, @folded, rank_by, required)
 }
 
+// For claims: the shown categories reach the limit unless nothing is folded, and would fall short
+// if they stopped before any one that isn't required.
+pub spec fn Chart.fits_limit(self, limit: Limit, required: [C]) -> Bool {
+  leading.fits_limit(@whole, @categories, @folded, limit, required)
+}
+
+// For claims: the limit that `expand` keeps.
+pub spec fn Chart.kept_limit(self) -> Limit { @limit }
+
 // For claims: the ranking that `expand` keeps.
 pub spec fn Chart.kept_ranking(self) -> Ranking { @rank_by }
 
@@ -155,6 +164,11 @@ pub fn summarize<R, C: Key + Copy + Owned, S: Key + Copy + Owned, E>(
   // The leaders are shown, by the ranking that was asked for.
   claim if succeeds {
     result.follows_ranking(rank_by, required) and result.kept_ranking() == rank_by
+  }
+
+  // There are as many of them as the limit asks for, and no more.
+  claim if succeeds {
+    result.fits_limit(limit, required) and result.kept_limit() == limit
   }
 
   // What a category is ranked by comes from its own records.
@@ -300,6 +314,12 @@ pub fn Chart.expand(
       and inner.follows_ranking(inner.kept_ranking(), required)
   }
 
+  // There are as many of them as the limit asks for, which was also given or else kept.
+  claim if result is some(inner) {
+    inner.kept_limit() == (limit else @kept_limit())
+      and inner.fits_limit(inner.kept_limit(), required)
+  }
+
   // A category is ranked by the same numbers as before.
   claim if result is some(inner) {
     every c in @folded {
@@ -331,6 +351,7 @@ fn chart_of<C: Key + Copy + Owned, S: Key + Copy + Owned>(
   claim every c in result.folded { identical(result.rest.rows.get(c), (old tally).rows.get(c)) }
   claim identical(result.whole, old tally)
   claim result.follows_ranking(rank_by, required) and result.rank_by == rank_by
+  claim result.fits_limit(limit, required) and result.limit == limit
 
   chosen = leading.leaders_of(tally, limit, rank_by, required)
   proof tally.is_split_into(chosen.shown, chosen.folded)

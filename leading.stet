@@ -28,6 +28,40 @@ spec fn is_ranked<C: Key + Copy + Owned, S: Key + Copy + Owned>(
   }
 }
 
+// For claims: what's shown reaches the limit unless it's everything, and it would fall short if it
+// stopped before any leader that isn't required.
+pub spec fn fits_limit<C: Key + Copy + Owned, S: Key + Copy + Owned>(
+  tally: Tally<C, S>,
+  shown: [C],
+  folded: [C],
+  limit: Limit,
+  required: [C],
+) -> Bool {
+  whole = gains(tally, shown + folded)
+  (folded.is_empty() or reaches(tally, shown, whole, limit)) and every at, leader in shown {
+    required.has(leader) or not reaches(tally, kept(shown, at, required), whole, limit)
+  }
+}
+
+spec fn reaches<C: Key + Copy + Owned, S: Key + Copy + Owned>(
+  tally: Tally<C, S>,
+  shown: [C],
+  whole: Int,
+  limit: Limit,
+) -> Bool {
+  match limit {
+    :count(wanted) => shown.size >= wanted
+    :percent(share) => shown.size > 0 and gains(tally, shown) * 100 * 100 >= whole * share.units
+  }
+}
+
+spec fn gains<C: Key + Copy + Owned, S: Key + Copy + Owned>(
+  tally: Tally<C, S>,
+  categories: [C],
+) -> Int {
+  categories.sum(c => max(tally.category_total(c), 0))
+}
+
 pub fn leaders_of<C: Key + Copy + Owned, S: Key + Copy + Owned>(
   tally: Tally<C, S>,
   limit: Limit,
@@ -38,6 +72,7 @@ pub fn leaders_of<C: Key + Copy + Owned, S: Key + Copy + Owned>(
   claim every c in required { tally.rows.has(c) == result.shown.has(c) }
   claim tally.rows.is_empty() or not result.shown.is_empty()
   claim follows_ranking(tally, result.shown, result.folded, rank_by, required)
+  claim fits_limit(tally, result.shown, result.folded, limit, required)
 
   ranked = ranking.rank(tally, rank_by, Set.of(required))
   chosen = choice.choose(ranked, limit)
@@ -52,6 +87,23 @@ pub fn leaders_of<C: Key + Copy + Owned, S: Key + Copy + Owned>(
   } by {
     cut_by_category(chosen, ranked, cut, required)
     cut_follows_ranking(tally, order, cut, rank_by, required)
+  }
+
+  prove gains(tally, chosen.shown + chosen.folded) == gains(tally, order)
+  prove every cut in 0..=ranked.size {
+    if chosen.is_cut_at(ranked, cut) and choice.is_first_enough(ranked, cut, limit) {
+      fits_limit(tally, chosen.shown, chosen.folded, limit, required)
+    }
+  } by {
+    cut_by_category(chosen, ranked, cut, required)
+    prove every at in 0..=cut {
+      choice.is_enough(ranked, at, limit)
+        == reaches(tally, kept(order, at, required), gains(tally, order), limit)
+    } by {
+      enough_by_category(tally, ranked, at, limit, required)
+    }
+
+    first_cut_fits_limit(tally, order, cut, limit, required)
   }
 
   chosen
@@ -121,4 +173,71 @@ proof fn cut_follows_ranking<C: Key + Copy + Owned, S: Key + Copy + Owned>(
   prove is_ranked(tally, order[cut..].filter(c => required.has(c)), rank_by)
   prove is_ranked(tally, left_out(order, cut, required), rank_by)
   prove is_ranked(tally, kept(order, cut, required), rank_by)
+}
+
+// A cut of the candidates is enough just when the same cut of their categories reaches the limit.
+proof fn enough_by_category<C: Key + Copy + Owned, S: Key + Copy + Owned>(
+  tally: Tally<C, S>,
+  ranked: [Candidate<C>],
+  cut: Int,
+  limit: Limit,
+  required: [C],
+) {
+  spec order = ranked.map(candidate => candidate.category)
+
+  require 0 <= cut <= ranked.size
+  require every candidate in ranked { candidate.is_required == required.has(candidate.category) }
+  require every candidate in ranked { candidate.total == tally.category_total(candidate.category) }
+
+  claim choice.is_enough(ranked, cut, limit)
+    == reaches(tally, kept(order, cut, required), gains(tally, order), limit)
+
+  prove order[..cut] == ranked[..cut].map(candidate => candidate.category)
+  prove order[cut..] == ranked[cut..].map(candidate => candidate.category)
+  filter_by_category(ranked[cut..], required)
+  shown = choice.kept(ranked, cut)
+  prove kept(order, cut, required) == shown.map(candidate => candidate.category)
+  prove every candidate in shown { candidate.total == tally.category_total(candidate.category) }
+  prove choice.gains(ranked) == gains(tally, order)
+  prove choice.gains(shown) == gains(tally, kept(order, cut, required))
+}
+
+// The first cut that reaches the limit fits it.
+proof fn first_cut_fits_limit<C: Key + Copy + Owned, S: Key + Copy + Owned>(
+  tally: Tally<C, S>,
+  order: [C],
+  cut: Int,
+  limit: Limit,
+  required: [C],
+) {
+  require 0 <= cut <= order.size
+
+  spec shown = kept(order, cut, required)
+  spec folded = left_out(order, cut, required)
+  spec whole = gains(tally, order)
+
+  require gains(tally, shown + folded) == whole
+  require cut == order.size or reaches(tally, shown, whole, limit)
+  require every at in 0..cut { not reaches(tally, kept(order, at, required), whole, limit) }
+
+  claim fits_limit(tally, shown, folded, limit, required)
+
+  prove every at in cut..shown.size { required.has(shown[at]) }
+  prove every at in 0..cut { kept(shown, at, required) == kept(order, at, required) } by {
+    cut_again(order, cut, at, required)
+  }
+}
+
+// Cutting what was kept, higher up, is the same as cutting there to begin with.
+proof fn cut_again<C: Key + Copy + Owned>(order: [C], cut: Int, higher: Int, required: [C]) {
+  require 0 <= higher <= cut <= order.size
+  claim kept(kept(order, cut, required), higher, required) == kept(order, higher, required)
+
+  below = order[cut..].filter(c => required.has(c))
+  prove kept(order, cut, required)[..higher] == order[..higher]
+  prove kept(order, cut, required)[higher..] == order[higher..cut] + below
+  prove order[higher..] == order[higher..cut] + order[cut..]
+  filter_all(below, c => required.has(c))
+  filter_join(order[higher..cut], below, c => required.has(c))
+  filter_join(order[higher..cut], order[cut..], c => required.has(c))
 }
