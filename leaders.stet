@@ -180,15 +180,30 @@ pub fn summarize<R, C: Key + Copy + Owned, S: Key + Copy + Owned, E>(
 
   claim if succeeds {
     every c: C {
-      showings = result.series.map(line => {
-        records.sum(r => if category(r) == c and series(r) == line.name { amount(r) } else { 0 })
-      })
+      every line in result.series {
+        result.best_showing_of(c)
+          >= records.sum(r => if category(r) == c and series(r) == line.name {
+            amount(r)
+          } else {
+            0
+          })
+      }
+    }
+  }
 
-      if showings.is_empty() {
+  claim if succeeds {
+    every c: C {
+      if result.series.is_empty() {
         result.best_showing_of(c) == 0
       } else {
-        showings.has(result.best_showing_of(c))
-          and every showing in showings { showing <= result.best_showing_of(c) }
+        any line in result.series {
+          result.best_showing_of(c)
+            == records.sum(r => if category(r) == c and series(r) == line.name {
+              amount(r)
+            } else {
+              0
+            })
+        }
       }
     }
   }
@@ -253,7 +268,18 @@ pub fn summarize<R, C: Key + Copy + Owned, S: Key + Copy + Owned, E>(
     tally.include(wanted)
   }
 
-  chart_of(tally, limit, rank_by, required)
+  spec whole = tally
+  chart = chart_of(tally, limit, rank_by, required)
+  prove every s in whole.totals.keys() {
+    any line in chart.series { line.name == s }
+  }
+
+  prove every c: C {
+    chart.series.is_empty()
+      or any line in chart.series { chart.best_showing_of(c) == whole.amount(c, line.name) }
+  }
+
+  chart
 }
 
 // For claims: the items without their repeats, in the order that they first come.
@@ -330,7 +356,7 @@ pub fn Chart.expand(
   }
 
   if not @has_remainder() { return none }
-  chart_of(@rest, limit else @limit, rank_by else @rank_by, required)
+  chart_of(copy @rest, limit else @limit, rank_by else @rank_by, required)
 }
 
 fn chart_of<C: Key + Copy + Owned, S: Key + Copy + Owned>(

@@ -5,6 +5,59 @@ import ./leaders { Chart, Limit, Ranking }
 
 pub data Record { category: Text, series: Int, amount: Int }
 
+spec fn total(records: [Record], category: Text) -> Int {
+  records.sum(record => if record.category == category { record.amount } else { 0 })
+}
+
+spec fn cell(records: [Record], category: Text, series: Int) -> Int {
+  records.sum(record => {
+    if record.category == category and record.series == series { record.amount } else { 0 }
+  })
+}
+
+// What some categories sold, leaving out those that made a loss.
+spec fn gains(records: [Record], categories: [Text]) -> Int {
+  categories.sum(category => max(total(records, category), 0))
+}
+
+// The harm to rule out: the remainder hides something bigger than a category that was shown on its
+// merits.
+spec fn hides_no_leader(
+  chart: Chart<Text, Int>,
+  records: [Record],
+  rank_by: Ranking,
+  required: [Text],
+) -> Bool {
+  every shown in chart.categories {
+    every hidden in chart.folded {
+      required.has(shown) or match rank_by {
+        :total => total(records, hidden) <= total(records, shown)
+        :best_showing => every line in chart.series {
+          any other in chart.series {
+            cell(records, hidden, line.name) <= cell(records, shown, other.name)
+          }
+        }
+      }
+    }
+  }
+}
+
+// The harm to rule out: something was folded, though the chart has room or doesn't cover its share.
+spec fn is_full(chart: Chart<Text, Int>, records: [Record], limit: Limit) -> Bool {
+  chart.folded.is_empty() or match limit {
+    :count(wanted) => chart.categories.size >= wanted
+    :percent(share) => {
+      gains(records, chart.categories) * 10_000
+        >= gains(records, chart.categories + chart.folded) * share.units
+    }
+  }
+}
+
+// The harm to rule out: a chart has more categories than it has room for, and none was required.
+spec fn is_uncrowded(chart: Chart<Text, Int>, limit: Limit) -> Bool {
+  if limit is :count(wanted) { chart.categories.size <= wanted } else { true }
+}
+
 pub fn summarize_any(
   records: [Record],
   limit: Limit,
@@ -18,8 +71,11 @@ pub fn summarize_any(
   }
 
   claim every category in result.folded { not required.has(category) }
+  claim hides_no_leader(result, records, rank_by, required)
+  claim is_full(result, records, limit)
+  claim if required.is_empty() { is_uncrowded(result, limit) }
 
-  leaders.summarize(
+  chart = leaders.summarize(
     records,
     record => record.category,
     record => record.series,
@@ -28,4 +84,130 @@ pub fn summarize_any(
     rank_by,
     required,
   )
+
+  proof ranking_does_no_harm(chart, records, rank_by, required)
+  proof limit_does_no_harm(chart, records, limit, required)
+  chart
+}
+
+// Opens the remainder, and then its remainder, until it's `depth` levels further down.
+pub fn expand_any(
+  records: [Record],
+  limit: Limit,
+  rank_by: Ranking,
+  required: [Text],
+  depth: Size,
+) -> Chart<Text, Int>? {
+  // However deep it is, a chart answers to the records, and to the first limit and ranking.
+  claim if result is some(chart) {
+    hides_no_leader(chart, records, rank_by, [])
+      and is_full(chart, records, limit)
+      and is_uncrowded(chart, limit)
+  }
+
+  claim if result is some(chart) {
+    every line in chart.series {
+      every at, category in chart.categories {
+        line.amounts[at] == cell(records, category, line.name)
+      }
+    }
+  }
+
+  first = leaders.summarize(
+    records,
+    record => record.category,
+    record => record.series,
+    record => record.amount,
+    limit,
+    rank_by,
+    required,
+  )
+
+  prove is_scored_by(first, records)
+  var chart = try first.expand()
+  prove chart.series.map(line => line.name) == first.series.map(line => line.name)
+  prove every c in chart.categories + chart.folded { first.folded.has(c) }
+  for _ in 0..depth {
+    invariant chart.kept_limit() == limit and chart.fits_limit(limit, [])
+    invariant chart.kept_ranking() == rank_by and chart.follows_ranking(rank_by, [])
+    invariant is_scored_by(chart, records)
+    invariant every c in chart.folded {
+      every s: Int { chart.folded_amount(c, s) == cell(records, c, s) }
+    }
+
+    invariant every line in chart.series {
+      every at, category in chart.categories {
+        line.amounts[at] == cell(records, category, line.name)
+      }
+    }
+
+    inner = try chart.expand()
+    prove inner.series.map(line => line.name) == chart.series.map(line => line.name)
+    prove every c in inner.categories + inner.folded { chart.folded.has(c) }
+    chart = inner
+  }
+
+  proof ranking_does_no_harm(chart, records, rank_by, [])
+  proof limit_does_no_harm(chart, records, limit, [])
+  chart
+}
+
+// Whether the numbers that a chart's categories are ranked by are those of the records.
+spec fn is_scored_by(chart: Chart<Text, Int>, records: [Record]) -> Bool {
+  names = chart.series.map(line => line.name)
+  every c in chart.categories + chart.folded {
+    chart.total_of(c) == total(records, c)
+      and every s in names { cell(records, c, s) <= chart.best_showing_of(c) }
+      and (names.is_empty() or any s in names { cell(records, c, s) == chart.best_showing_of(c) })
+  }
+}
+
+proof fn ranking_does_no_harm(
+  chart: Chart<Text, Int>,
+  records: [Record],
+  rank_by: Ranking,
+  required: [Text],
+) {
+  require is_scored_by(chart, records) and chart.follows_ranking(rank_by, required)
+  claim hides_no_leader(chart, records, rank_by, required)
+
+  prove every shown in chart.categories {
+    every hidden in chart.folded {
+      required.has(shown) or match rank_by {
+        :total => chart.total_of(hidden) <= chart.total_of(shown)
+        :best_showing => chart.best_showing_of(hidden) <= chart.best_showing_of(shown)
+      }
+    }
+  }
+
+  prove every shown in chart.categories {
+    chart.series.is_empty() or any line in chart.series {
+      cell(records, shown, line.name) == chart.best_showing_of(shown)
+    }
+  }
+
+  prove every hidden in chart.folded {
+    every line in chart.series {
+      cell(records, hidden, line.name) <= chart.best_showing_of(hidden)
+    }
+  }
+}
+
+proof fn limit_does_no_harm(
+  chart: Chart<Text, Int>,
+  records: [Record],
+  limit: Limit,
+  required: [Text],
+) {
+  require is_scored_by(chart, records) and chart.fits_limit(limit, required)
+  claim is_full(chart, records, limit)
+  claim if required.is_empty() { is_uncrowded(chart, limit) }
+
+  all = chart.categories + chart.folded
+  prove every c in chart.categories { chart.total_of(c) == total(records, c) }
+  sum_same(chart.categories, c => max(chart.total_of(c), 0), c => max(total(records, c), 0))
+  sum_same(all, c => max(chart.total_of(c), 0), c => max(total(records, c), 0))
+  if chart.categories.last() is some(last) {
+    prove required.is_empty() == (required.is_empty() and not required.has(last))
+  }
 }
