@@ -290,7 +290,11 @@ pub spec fn first_seen<T: Exact + Equal>(items: [T]) -> [T] {
 }
 
 // Whether anything was folded. A remainder of zero doesn't tell you, since amounts can cancel out.
-pub fn Chart.has_remainder(self) -> Bool { not @folded.is_empty() }
+pub fn Chart.has_remainder(self) -> Bool {
+  claim result == (@folded.size > 0)
+
+  not @folded.is_empty()
+}
 
 // Opens the remainder as a chart of its own, or returns none if nothing was folded. It has the same
 // series in the same order, and each one's total is its remainder here. It may have a remainder
