@@ -134,9 +134,6 @@ proof fn cut_by_category<C: Key + Copy + Owned>(
   claim chosen.shown == kept(ranked.map(candidate => candidate.category), cut, required)
   claim chosen.folded == left_out(ranked.map(candidate => candidate.category), cut, required)
 
-  order = ranked.map(candidate => candidate.category)
-  prove order[..cut] == ranked[..cut].map(candidate => candidate.category)
-  prove order[cut..] == ranked[cut..].map(candidate => candidate.category)
   filter_by_category(ranked[cut..], required)
 }
 
@@ -165,14 +162,7 @@ proof fn cut_follows_ranking<C: Key + Copy + Owned, S: Key + Copy + Owned>(
     required,
   )
 
-  prove every above in order[..cut] {
-    every below in order[cut..] { may_precede(tally, above, below, rank_by) }
-  }
-
-  prove is_ranked(tally, order[cut..], rank_by)
   prove is_ranked(tally, order[cut..].filter(c => required.has(c)), rank_by)
-  prove is_ranked(tally, left_out(order, cut, required), rank_by)
-  prove is_ranked(tally, kept(order, cut, required), rank_by)
 }
 
 // A cut of the candidates is enough just when the same cut of their categories reaches the limit.
@@ -192,14 +182,9 @@ proof fn enough_by_category<C: Key + Copy + Owned, S: Key + Copy + Owned>(
   claim choice.is_enough(ranked, cut, limit)
     == reaches(tally, kept(order, cut, required), gains(tally, order), limit)
 
-  prove order[..cut] == ranked[..cut].map(candidate => candidate.category)
-  prove order[cut..] == ranked[cut..].map(candidate => candidate.category)
   filter_by_category(ranked[cut..], required)
   shown = choice.kept(ranked, cut)
-  prove kept(order, cut, required) == shown.map(candidate => candidate.category)
   prove every candidate in shown { candidate.total == tally.category_total(candidate.category) }
-  prove choice.gains(ranked) == gains(tally, order)
-  prove choice.gains(shown) == gains(tally, kept(order, cut, required))
 }
 
 // The first cut that reaches the limit fits it.
@@ -222,7 +207,6 @@ proof fn first_cut_fits_limit<C: Key + Copy + Owned, S: Key + Copy + Owned>(
 
   claim fits_limit(tally, shown, folded, limit, required)
 
-  prove every at in cut..shown.size { required.has(shown[at]) }
   prove every at in 0..cut { kept(shown, at, required) == kept(order, at, required) } by {
     cut_again(order, cut, at, required)
   }
@@ -234,10 +218,5 @@ proof fn cut_again<C: Key + Copy + Owned>(order: [C], cut: Int, higher: Int, req
   claim kept(kept(order, cut, required), higher, required) == kept(order, higher, required)
 
   below = order[cut..].filter(c => required.has(c))
-  prove kept(order, cut, required)[..higher] == order[..higher]
   prove kept(order, cut, required)[higher..] == order[higher..cut] + below
-  prove order[higher..] == order[higher..cut] + order[cut..]
-  filter_all(below, c => required.has(c))
-  filter_join(order[higher..cut], below, c => required.has(c))
-  filter_join(order[higher..cut], order[cut..], c => required.has(c))
 }

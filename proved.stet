@@ -179,18 +179,6 @@ proof fn ranking_does_no_harm(
       }
     }
   }
-
-  prove every shown in chart.categories {
-    chart.series.is_empty() or any line in chart.series {
-      cell(records, shown, line.name) == chart.best_showing_of(shown)
-    }
-  }
-
-  prove every hidden in chart.folded {
-    every line in chart.series {
-      cell(records, hidden, line.name) <= chart.best_showing_of(hidden)
-    }
-  }
 }
 
 proof fn limit_does_no_harm(
@@ -204,10 +192,9 @@ proof fn limit_does_no_harm(
   claim if required.is_empty() { is_uncrowded(chart, limit) }
 
   all = chart.categories + chart.folded
-  prove every c in chart.categories { chart.total_of(c) == total(records, c) }
   sum_same(chart.categories, c => max(chart.total_of(c), 0), c => max(total(records, c), 0))
   sum_same(all, c => max(chart.total_of(c), 0), c => max(total(records, c), 0))
-  if chart.categories.last() is some(last) {
-    prove required.is_empty() == (required.is_empty() and not required.has(last))
-  }
+
+  // With none required, the chart would have fallen short without its last category.
+  if required.is_empty() and chart.categories.last() is some(last) { prove not required.has(last) }
 }

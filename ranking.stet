@@ -89,10 +89,8 @@ fn candidates_of<C: Key + Copy + Owned, S: Key + Copy + Owned>(
       :best_showing => row.best_showing(tally.totals.size)
     }
 
-    prove tally.rows.get(category) is some(own) and identical(own, row)
     prove total == tally.category_total(category)
     proof tally.row_has_best_showing(category, row)
-    prove score == score_of(tally, category, rank_by)
     Candidate { category, score, total, arrival: row.arrival, is_required: required.has(category) }
   })
 }

@@ -192,19 +192,12 @@ pub proof fn Tally.row_has_best_showing(self, category: C, row: Row<S>) {
   require @rows.get(category) is some(own) and identical(own, row)
   claim row.best_showing(@totals.size) == @best_showing(category)
 
-  prove every s in row.amounts.keys() { @totals.keys().has(s) }
-
   pigeonhole(row.amounts.keys(), s => s, @totals.keys())
-  if every s in @totals.keys() { row.amounts.keys().has(s) } {
-    pigeonhole(@totals.keys(), s => s, row.amounts.keys())
-  }
 
   prove (row.amounts.size < @totals.size) == any s in @totals.keys() { not row.amounts.has(s) }
   prove every s: S { @amount(category, s) == row.amount(s) }
   prove every s in @totals.keys() { row.amount(s) <= row.best_showing(@totals.size) }
-  prove @best_showing(category) <= row.best_showing(@totals.size)
   prove every _, amount in row.amounts { amount <= @best_showing(category) }
-  prove @best_showing(category) >= row.best_showing(@totals.size)
 }
 
 // If two lists share out a tally's categories, then each category is in just one of them, once.
