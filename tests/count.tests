@@ -10,6 +10,17 @@ test "the largest categories are kept, with zeros where a series lacks one" {
   ]
 }
 
+test "the ranking is by total unless another is given" {
+  top = leaders.summarize(
+    drinks(),
+    sale => sale.product,
+    sale => sale.shop,
+    sale => sale.units,
+    :count(1),
+  )
+  expect top.categories == ["tea"]  // Coffee has the best showing.
+}
+
 test "nothing is folded if everything fits" {
   top = chart(drinks(), :count(each(4, 5, Int.max_value())))
   expect top.categories == ["tea", "coffee", "cocoa", "juice"]
