@@ -45,7 +45,7 @@ demo/main.stet is a longer program, which prints a table and opens every remaind
 
 ## Choosing the categories
 
-A category or a series can be any value that could be a Map's key and that you could copy and keep, such as a Text, a number, a tuple or your own variant. For a single series, pass `series: _ => ()`. If one of your functions fails, `summarize` fails in the same way.
+A category or a series can be any value that could be a Map's key and that you could copy and keep, such as a Text, a number, a tuple or your own variant. For a single series, pass `series: _ => ()`. Each of your functions is called once for each record. If one fails, `summarize` fails in the same way.
 
 | Argument | What it asks for |
 |-|-|
@@ -76,12 +76,19 @@ Two million records in 60 categories take about 0.1 s, and a million in over 400
 ## What's proved
 
 For any records, limit, ranking and required categories:
-- Each series that has a record appears once. Its total is the sum of its records, and its amounts and remainder add up to that.
+- Each series that has a record appears once, in the order first seen. Its total is the sum of its records, and its amounts and remainder add up to that.
 - Each series has one amount for each shown category, and that's the sum of the matching records, or zero. Its remainder is the sum over the folded categories.
-- Every category that has a record or is required is either shown or folded, just once, and there are no others. A required one is shown.
+- Every category that has a record or is required is either shown or folded, just once, and there are no others. A required one is shown. `has_remainder` says whether any was folded.
+- You get the leaders, by the ranking that you asked for. No folded category ranks above a shown one, unless you required that one, and both lists are in rank order. The totals and best showings that decide this are those of your records, and a tie goes to the category that was seen first.
+- You get as many as your limit asks for. The shown categories reach the count or the share, unless nothing is folded, and they would fall short without the last one that you didn't require.
 - Opening a remainder gives just the folded categories with the amounts that were folded, and each series' total is its remainder. It always shows at least one, so the remainders come to an end.
-- Given the ranked list, what's shown is the required categories and the shortest run of leaders that reaches the limit.
+- An opened remainder shows its own leaders in the same way, at any depth, by the limit and ranking that you pass or that it keeps.
 
-The proofs are for categories of Text and series of Int or Text, with functions that read a record's fields. They cover calls that return. That the sums don't overflow is checked at run time.
+The claims are on `Chart`, `summarize` and `expand` in leaders.stet. proved.stet also says the main rules from a reader's side, straight from the records.
 
-Only tested, against examples and a plain model: the ranking itself (scores and ties), that the limit and ranking you pass or inherit are the ones applied, the order of the series in a first chart, `has_remainder`, and passing on a failure.
+The proofs are for categories of Text and series of Int or Text, with functions that read a record's fields and can't fail. They cover calls that return. That the sums don't overflow is checked at run time.
+
+Only tested:
+- That each of your functions is called once for each record, and that a failure in one is passed on.
+- That the default ranking is `:total`, and that a count or a share outside its range is refused.
+- That calls return without a panic, and other types of category. Every level of a chart is compared with a plain model for up to 100 Int categories in 40 series. test/large.stet checks the leaders and every amount of a chart and its first remainder, for up to two million records, 400,000 categories or 100,000 series.
