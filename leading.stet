@@ -1,6 +1,6 @@
 // Says what it means to show a tally's leaders, and finds them.
 
-import ./choice { Choice, Limit }
+import ./choice { Choice, Limit, Percent }
 import ./ranking { Candidate, Ranking, may_precede }
 import ./tally { Tally }
 
@@ -51,7 +51,11 @@ spec fn reaches<C: Key + Copy + Owned, S: Key + Copy + Owned>(
 ) -> Bool {
   match limit {
     :count(wanted) => shown.size >= wanted
-    :percent(share) => shown.size > 0 and gains(tally, shown) * 100 * 100 >= whole * share.units
+    :percent(share) => {
+      // The scale comes from the type, so this doesn't share the code's number for it.
+      everything: Percent = 100
+      shown.size > 0 and gains(tally, shown) * everything.units >= whole * share.units
+    }
   }
 }
 

@@ -1,7 +1,7 @@
 // This file is only here for its proofs. A function that takes closures is proved for those that it
 // is given, so this gives `summarize` some that can return anything, with any other arguments.
 
-import ./leaders { Chart, Limit, Ranking }
+import ./leaders { Chart, Limit, Percent, Ranking }
 
 pub data Record { category: Text, series: Int, amount: Int }
 
@@ -47,7 +47,8 @@ spec fn is_full(chart: Chart<Text, Int>, records: [Record], limit: Limit) -> Boo
   chart.folded.is_empty() or match limit {
     :count(wanted) => chart.categories.size >= wanted
     :percent(share) => {
-      gains(records, chart.categories) * 10_000
+      everything: Percent = 100
+      gains(records, chart.categories) * everything.units
         >= gains(records, chart.categories + chart.folded) * share.units
     }
   }
