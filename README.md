@@ -57,7 +57,7 @@ A category or a series can be any value that could be a Map's key and that you c
 
 Categories are listed in rank order, whether they're required or not. A tie goes to the one that comes first in the records. Amounts may be negative, and then rank below zero. A category whose total is negative is left out when a share is worked out.
 
-To check a limit that a user typed, call `leaders.Count.of(n)` or `leaders.Percent.of(try leaders.Hundredths.read(text))`. Each is none if it's out of range.
+To check a limit that a user typed, call `leaders.Count.of(n)` or `leaders.Percent.of(try leaders.Hundredths.read(text))`. Each is none if it's out of range, and a share is also none if it needs more than two decimal places.
 
 ## Reading a chart
 
@@ -71,7 +71,7 @@ To check a limit that a user typed, call `leaders.Count.of(n)` or `leaders.Perce
 
 The remainder is a field and has no name, so it can't clash with a real category called "Other". Its label is up to you. Sums are `i128`s, which no list of records is long enough to overflow. `Int.of(sum)` or `F64(sum)` converts one.
 
-Two million records in 60 categories take about 0.1 s, and a million in over 400,000 categories about 1 s. A chart holds a number for each shown category in each series. Each `expand` copies the remainder and ranks it again, so to list a long tail, open it once with a large limit.
+Two million records in 60 categories take about 0.1 s, and a million in over 400,000 categories about 1 s. A chart holds a number for each shown category in each series. Each `expand` copies the remainder and ranks it again, so opening 40,000 categories ten at a time takes about 10 s, and twice as many take four times as long. To list a long tail, open it once with a large limit.
 
 ## What's proved
 
@@ -91,4 +91,5 @@ The proofs are for categories of Text and series of Int or Text, with functions 
 Only tested:
 - That each of your functions is called once for each record, and that a failure in one is passed on.
 - That the default ranking is `:total`, and that a count or a share outside its range is refused.
-- That calls return without a panic, and other types of category. Every level of a chart is compared with a plain model for up to 100 Int categories in 40 series. test/large.stet checks the leaders and every amount of a chart and its first remainder, for up to two million records, 400,000 categories or 100,000 series.
+- That a category or a series can be of another type, which a few examples try.
+- That calls return without a panic. Every level of a chart is compared with a plain model for up to 100 Int categories in 40 series. test/large.stet checks the leaders and every amount of a chart and its first remainder, for up to two million records, 400,000 categories or 100,000 series.
