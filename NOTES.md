@@ -1,11 +1,7 @@
 # Notes
 
 ## Open questions about the spec
-- **Is a "best showing" an amount or a share?** It's taken as a category's largest amount in any one series. So a category that leads a small series can still lose to a minor one in a large series. With 900 and 100 in one series and 50 in another, a count of 2 folds all of the second series. Ranking by share of a series would show it.
-- **What does a share limit cover?** It's taken as a share of all the series together, whichever way the categories are ranked. One series alone may be covered less, or not at all: on those same records, 95% folds all of the second series. The alternative is to cover the share in every series, which shows more categories.
-- **May an amount be negative?** Yes, since real records have refunds. Categories are ranked by signed amount, so a large loss comes last, and not first. If costs are recorded as negative amounts, the smallest are shown and the largest are folded. A category with 1000 in one series and -1000 in another has a total of zero, and can be folded even at 100%. The alternative is to rank by size, whatever the sign.
-- **Does a required category use up the limit?** Yes, so that a chart keeps its size. With a count of 1, requiring a category that has no records shows just its zeros, and folds all the data. The alternative is to show required categories on top of the limit.
-- **Will anyone page through a very long remainder?** It's assumed not, since the spec speaks of sixty categories. Each level lists all of its `folded` categories, so the time to open every level grows with the square of their number. Avoiding that would mean turning `folded` from a field into a call.
+None.
 
 ## Rules that must always hold
 1. Each series keeps its exact total: what's shown and the remainder add up to its records.
@@ -14,10 +10,19 @@
 4. A category that I require is never folded.
 5. I get the leaders: as many as my limit asks for, and none passed over for a smaller one that I didn't require.
 6. Opening the remainder shows what was folded into it, with nothing lost or counted twice.
+7. When I ask for a share of each series, every series is covered that far unless my ceiling was reached, with no more leaders than that takes. The sizes that it reports are those of my records.
+
+These hold for every ranking, limit and ceiling, and in opened remainders too.
 
 ## Other rules
 - For a best showing, a series in which a category has no records counts as zero, just as the chart shows it.
 - A required category with no records loses ties to those that have some. Among themselves, such categories keep the order they were given in.
 - The limit is kept even if that leaves just one category in the remainder.
-- A share of 100% still folds trailing categories whose totals are zero or negative.
-- In an opened remainder, a share is of that remainder and not of the first chart.
+- 100% of all the series together still folds trailing categories whose totals are zero or negative. 100% of each series only folds those whose size is zero in every series.
+- In an opened remainder, sizes and shares are worked out afresh from just the folded categories, so their order may differ from the one in which they were listed as folded.
+- A category's size in a series is its summed amount there, without the sign. A series' size is the sum of those, shown or folded. A category's share of a series is its size over the series' size, or zero if that's zero.
+- By best share, categories rank by their largest share of any one series, compared exactly. A tie goes to the higher total, with its sign, and then to the one seen first.
+- A share of each series shows the required categories, and then leaders with none skipped, until the shown sizes reach that share of every series' size. It shows at least one category, and a series of size zero counts as covered.
+- Either share may have a ceiling, from 1 up. Leaders stop at whichever is reached first. Required categories count toward the ceiling, and are all shown even if that goes over it.
+- The ceiling is part of the limit. An opened remainder keeps it, unless another limit is passed.
+- In every chart, each series gives its size and the sum of its shown sizes.
