@@ -33,6 +33,10 @@ pub data Series<S> {
   // The sum over the chart's `folded` categories.
   remainder: i128,
   total: i128,
+  // The sum of every category's amount without its sign, whether it's shown or folded.
+  size: i128,
+  // The part of `size` that's shown.
+  shown_size: i128,
 }
 
 pub type Chart<C: Key + Copy + Owned, S: Key + Copy + Owned> {
@@ -413,8 +417,15 @@ fn split_series<C: Key + Copy + Owned, S: Key + Copy + Owned>(
       and line.remainder == line.total - shown.sum(c => tally.amount(c, line.name))
   }
 
-  tally.totals.map((name, total) => {
+  tally.totals.map((name, totals) => {
     amounts = shown.map(category => tally.amount(category, name))
-    Series { name, amounts, remainder: total - amounts.sum(), total }
+    Series {
+      name,
+      amounts,
+      remainder: totals.amount - amounts.sum(),
+      total: totals.amount,
+      size: totals.size,
+      shown_size: amounts.sum(amount => amount.abs()),
+    }
   })
 }

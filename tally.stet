@@ -3,12 +3,17 @@
 // Sums are i128s, which no list of Ints is long enough to overflow.
 pub type Tally<C: Key + Copy + Owned, S: Key + Copy + Owned> {
   pub readonly rows: Map<C, Row<S>>,
-  // Each series' total, in the order that the series were first seen.
-  pub readonly totals: Map<S, i128>,
+  // Each series' totals, in the order that the series were first seen.
+  pub readonly totals: Map<S, Totals>,
 }
   // A series' total is the sum of its amounts.
   claim every series: S {
-    (@totals.get(series) else 0) == @rows.values().sum(row => row.amount(series))
+    (@totals.get(series)?.amount else 0) == @rows.values().sum(row => row.amount(series))
+  }
+
+  // A series' size is the sum of its categories' sizes.
+  claim every series: S {
+    (@totals.get(series)?.size else 0) == @rows.values().sum(row => magnitude(row.amount(series)))
   }
 
   // A row only has amounts in series that have a total.
@@ -17,6 +22,12 @@ pub type Tally<C: Key + Copy + Owned, S: Key + Copy + Owned> {
       if @rows.get(category) is some(row) and row.amounts.has(series) { @totals.has(series) }
     }
   }
+
+// The sums of one series' amounts, with their signs and without.
+pub data Totals { amount: i128 = 0, size: i128 = 0 }
+
+// For claims: a number without its sign.
+pub spec fn magnitude(number: Int) -> Int { max(number, -number) }
 
 // One category's amounts. A series in which it has no records takes no room.
 pub data Row<S: Key + Copy + Owned> {
@@ -46,7 +57,14 @@ pub fn Tally.amount(self, category: read C, series: read S) -> i128 {
   if @rows.get(category) is some(row) { row.amount(series) } else { 0 }
 }
 
-pub fn Tally.total(self, series: read S) -> i128 { @totals.get(series) else 0 }
+pub fn Tally.total(self, series: read S) -> i128 { @totals.get(series)?.amount else 0 }
+
+pub fn Tally.series_size(self, series: read S) -> i128 { @totals.get(series)?.size else 0 }
+
+// For claims: the sum of some categories' sizes in a series.
+pub spec fn Tally.size_of(self, categories: [C], series: read S) -> Int {
+  categories.sum(c => magnitude(@amount(c, series)))
+}
 
 // For claims: a category's sum over all the series.
 pub spec fn Tally.category_total(self, category: read C) -> Int {
@@ -120,8 +138,13 @@ pub fn Tally.add(edit self, category: read C, series: read S, amount: Int) {
   claim if (old self).is_in_arrival_order() { @is_in_arrival_order() }
 
   edit row = @rows.get_or_insert(category, Row { arrival: @rows.size, amounts: Map() })
-  row.amounts.get_or_insert(series, 0) += amount
-  @totals.get_or_insert(series, 0) += amount
+  edit cell = row.amounts.get_or_insert(series, 0)
+  growth = (cell + amount).abs() - cell.abs()
+  cell += amount
+
+  edit totals = @totals.get_or_insert(series, Totals {})
+  totals.amount += amount
+  totals.size += growth
 }
 
 // Takes some categories out, and their amounts out of the totals. Every series stays, even if that
@@ -172,10 +195,18 @@ fn Tally.remove(edit self, category: read C) {
   for series, amount in row.amounts {
     invariant @totals.keys() == (old @totals).keys()
     invariant every s: S {
-      (@totals.get(s) else 0) == (old self).total(s) - if _rest.has(s) { 0 } else { row.amount(s) }
+      (@totals.get(s)?.amount else 0)
+        == (old self).total(s) - if _rest.has(s) { 0 } else { row.amount(s) }
     }
 
-    @totals[series] -= amount
+    invariant every s: S {
+      (@totals.get(s)?.size else 0)
+        == (old self).series_size(s) - if _rest.has(s) { 0 } else { magnitude(row.amount(s)) }
+    }
+
+    edit totals = @totals[series]
+    totals.amount -= amount
+    totals.size -= amount.abs()
   }
 }
 

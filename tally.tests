@@ -11,7 +11,8 @@ test "records add up by category and series" {
   tally = fruit()
   expect tally.amount("pear", 2026) == 4 and tally.amount("fig", 2026) == 10
   expect tally.amount("pear", 2025) == 0 and tally.amount("plum", 2026) == 0
-  expect tally.totals.into_list() == [(2026, 14), (2025, 3)]
+  expect tally.totals.into_list()
+    == [(2026, Totals { amount: 14, size: 14 }), (2025, Totals { amount: 3, size: 3 })]
 }
 
 test "removing a category lowers the totals, and keeps every series" {
@@ -19,7 +20,8 @@ test "removing a category lowers the totals, and keeps every series" {
   tally.remove("fig")
   tally.remove("plum")
   expect tally.rows.keys() == ["pear"]
-  expect tally.totals.into_list() == [(2026, 4), (2025, 0)]
+  expect tally.totals.into_list()
+    == [(2026, Totals { amount: 4, size: 4 }), (2025, Totals { amount: 0, size: 0 })]
 }
 
 test "a sum can go beyond an Int" {

@@ -53,6 +53,15 @@ fn series_sums(rows: [Row], series_count: Size) -> List<i128> {
   sums
 }
 
+fn series_sizes(rows: [Row], series_count: Size) -> List<i128> {
+  var sizes = List.filled(series_count, i128(0))
+  for row in rows {
+    for series, amount in row.cells { sizes[series] += amount.abs() }
+  }
+
+  sizes
+}
+
 // Returns the number of categories that are shown.
 fn check(chart: Chart<Text, Int>, order: [Row], series_count: Size, limit: Limit) -> Int {
   cut = shown_count(order, limit)
@@ -63,12 +72,21 @@ fn check(chart: Chart<Text, Int>, order: [Row], series_count: Size, limit: Limit
 
   totals = series_sums(order, series_count)
   remainders = series_sums(folded, series_count)
+  sizes = series_sizes(order, series_count)
+  shown_sizes = series_sizes(shown, series_count)
   if chart.series.size != series_count { panic("the number of series is wrong") }
   for name, series in chart.series {
     amounts = shown.map(row => row.cells.get(name) else 0)
-    if series != Series { name, amounts, remainder: remainders[name], total: totals[name] } {
-      panic("series {name} has a wrong name or amount")
+    expected = Series {
+      name,
+      amounts,
+      remainder: remainders[name],
+      total: totals[name],
+      size: sizes[name],
+      shown_size: shown_sizes[name],
     }
+
+    if series != expected { panic("series {name} has a wrong name, amount or size") }
 
     if series.amounts.sum() + series.remainder != totals[name] {
       panic("series {name} doesn't add up")

@@ -5,8 +5,8 @@ test "the largest categories are kept, with zeros where a series lacks one" {
   top = chart(drinks(), :count(2))
   expect top.categories == ["tea", "coffee"] and top.folded == ["cocoa", "juice"]
   expect top.series == [
-    Series { name: "north", amounts: [25, 0], remainder: 12, total: 37 },
-    Series { name: "south", amounts: [25, 30], remainder: 8, total: 63 },
+    Series { name: "north", amounts: [25, 0], remainder: 12, total: 37, size: 37, shown_size: 25 },
+    Series { name: "south", amounts: [25, 30], remainder: 8, total: 63, size: 63, shown_size: 55 },
   ]
 }
 
@@ -44,7 +44,8 @@ test "a category called Other is just a category" {
   sales = [sale("Other", "x", 9), sale("a", "x", 2), sale("b", "x", 1)]
   top = chart(sales, :count(1))
   expect top.categories == ["Other"]
-  expect top.series == [Series { name: "x", amounts: [9], remainder: 3, total: 12 }]
+  expect top.series
+    == [Series { name: "x", amounts: [9], remainder: 3, total: 12, size: 12, shown_size: 9 }]
 }
 
 test "a remainder whose amounts cancel out is still there" {
@@ -56,8 +57,16 @@ test "totals stay exact beyond the range of an Int" {
   high = Int.max_value()
   low = Int.min_value()
   sales = [sale("a", "x", high), sale("a", "x", high), sale("b", "x", low), sale("c", "x", low)]
-  expect chart(sales, :count(1)).series
-    == [Series { name: "x", amounts: [2 * i128(high)], remainder: 2 * i128(low), total: -2 }]
+  expect chart(sales, :count(1)).series == [
+    Series {
+      name: "x",
+      amounts: [2 * i128(high)],
+      remainder: 2 * i128(low),
+      total: -2,
+      size: 2 * i128(high) - 2 * i128(low),
+      shown_size: 2 * i128(high),
+    },
+  ]
 }
 
 test "a count below one is refused" { expect Count.of(0) is none and Count.of(1) is not none }

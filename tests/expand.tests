@@ -1,16 +1,12 @@
-import leaders { Chart, Series }
-import ./sales { chart, drinks, sale }
-
-fn opened(take inner: Chart<Text, Text>?) -> Chart<Text, Text> {
-  inner else panic("there should be a remainder")
-}
+import leaders { Series }
+import ./sales { chart, drinks, opened, sale }
 
 test "the remainder opens as a chart with the same limit" {
   inner = opened(chart(drinks(), :count(1)).expand())
   expect inner.categories == ["coffee"] and inner.folded == ["cocoa", "juice"]
   expect inner.series == [
-    Series { name: "north", amounts: [0], remainder: 12, total: 12 },
-    Series { name: "south", amounts: [30], remainder: 8, total: 38 },
+    Series { name: "north", amounts: [0], remainder: 12, total: 12, size: 12, shown_size: 0 },
+    Series { name: "south", amounts: [30], remainder: 8, total: 38, size: 38, shown_size: 30 },
   ]
 }
 
@@ -20,8 +16,8 @@ test "there is nothing to open if nothing was folded" {
 
 test "a series with nothing in the remainder stays, with zeros" {
   expect opened(chart(drinks(), :count(3)).expand()).series == [
-    Series { name: "north", amounts: [5], remainder: 0, total: 5 },
-    Series { name: "south", amounts: [0], remainder: 0, total: 0 },
+    Series { name: "north", amounts: [5], remainder: 0, total: 5, size: 5, shown_size: 5 },
+    Series { name: "south", amounts: [0], remainder: 0, total: 0, size: 0, shown_size: 0 },
   ]
 }
 

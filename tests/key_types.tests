@@ -29,8 +29,8 @@ test "a category can be a variant, and a series a record" {
   )
   expect top.categories == [:food, :unknown] and top.folded == [:other("soap"), :other("twine")]
   expect top.series == [
-    Series { name: upstairs, amounts: [5, 0], remainder: 3, total: 8 },
-    Series { name: downstairs, amounts: [4, 0], remainder: 7, total: 11 },
+    Series { name: upstairs, amounts: [5, 0], remainder: 3, total: 8, size: 8, shown_size: 5 },
+    Series { name: downstairs, amounts: [4, 0], remainder: 7, total: 11, size: 11, shown_size: 4 },
   ]
 }
 
@@ -49,5 +49,6 @@ test "a category can be a tuple" {
 test "none is a category of its own, apart from the remainder and from an empty name" {
   top = leaders.summarize(sales, sale => sale.brand, _ => (), sale => sale.units, :count(1))
   expect top.categories == [none] and top.folded == ["", "Acme"]
-  expect top.series == [Series { name: (), amounts: [9], remainder: 10, total: 19 }]
+  expect top.series
+    == [Series { name: (), amounts: [9], remainder: 10, total: 19, size: 19, shown_size: 9 }]
 }

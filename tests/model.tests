@@ -24,6 +24,8 @@ fn row_of(records: [Record], product: Int, shops: [Int]) -> Row {
   }
 }
 
+fn size_of(rows: [Row], shop_at: Int) -> i128 { rows.sum(row => row.cells[shop_at].abs()) }
+
 // The sort is stable, so rows that tie stay in the order that they were given.
 fn ranked(rows: [Row], rank_by: Ranking) -> List<Row> {
   by_total = rows.sorted_by(row => -row.cells.sum())
@@ -62,6 +64,8 @@ fn expect_chart(chart: Chart<Int, Int>, shops: [Int], rows: [Row], request: Requ
     amounts: kept.map(row => row.cells[at]),
     remainder: folded.sum(row => row.cells[at]),
     total: rows.sum(row => row.cells[at]),
+    size: size_of(rows, at),
+    shown_size: size_of(kept, at),
   })
 
   rows.filter(row => not categories.has(row.product))

@@ -19,6 +19,22 @@ pub fn drinks() -> List<Sale> {
   ]
 }
 
+// Costs are negative, and the tea was refunded.
+pub fn accounts() -> List<Sale> {
+  [
+    sale("fees", "Income", 70),
+    sale("gifts", "Income", 30),
+    sale("rent", "Costs", -9000),
+    sale("tea", "Costs", -10),
+    sale("wages", "Costs", -990),
+    sale("tea", "Costs", 10),
+  ]
+}
+
+pub fn opened(take inner: Chart<Text, Text>?) -> Chart<Text, Text> {
+  inner else panic("there should be a remainder")
+}
+
 pub fn chart(
   sales: [Sale],
   limit: Limit,
