@@ -8,7 +8,8 @@ import ./leading
 import ./ranking
 import ./tally { Tally }
 
-// How categories are compared: by `:total`, or by `:best_showing` in any one series.
+// How categories are compared: by `:total`, by `:best_showing` in any one series, or by
+// `:best_share` of any one series' size.
 pub type Ranking = ranking.Ranking
 
 // How many categories to show. `:count(n)` asks for n, apart from the remainder.

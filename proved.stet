@@ -15,6 +15,10 @@ spec fn cell(records: [Record], category: Text, series: Int) -> Int {
   })
 }
 
+spec fn size(records: [Record], category: Text, series: Int) -> Int {
+  cell(records, category, series).abs()
+}
+
 // What some categories sold, leaving out those that made a loss.
 spec fn gains(records: [Record], categories: [Text]) -> Int {
   categories.sum(category => max(total(records, category), 0))
@@ -35,6 +39,12 @@ spec fn hides_no_leader(
         :best_showing => every line in chart.series {
           any other in chart.series {
             cell(records, hidden, line.name) <= cell(records, shown, other.name)
+          }
+        }
+        :best_share => every line in chart.series {
+          any other in chart.series {
+            size(records, hidden, line.name) * max(other.size, 1)
+              <= size(records, shown, other.name) * max(line.size, 1)
           }
         }
       }
@@ -177,6 +187,7 @@ proof fn ranking_does_no_harm(
       required.has(shown) or match rank_by {
         :total => chart.total_of(hidden) <= chart.total_of(shown)
         :best_showing => chart.best_showing_of(hidden) <= chart.best_showing_of(shown)
+        :best_share => true
       }
     }
   }

@@ -1,5 +1,6 @@
 // Puts a tally's categories in order.
 
+import ./fraction { Fraction, is_larger }
 import ./tally { Tally }
 
 pub type Ranking =
@@ -7,18 +8,36 @@ pub type Ranking =
   | total
   // By its largest amount in any one series, and then by its total.
   | best_showing
+  // By its largest share of any one series' size, and then by its total.
+  | best_share
 
-pub data Candidate<C> { category: C, score: i128, total: i128, arrival: Int, is_required: Bool }
+pub data Candidate<C> { category: C, score: Fraction, total: i128, arrival: Int, is_required: Bool }
 
-// For claims: what a category is ranked by first.
-pub spec fn score_of<C: Key + Copy + Owned, S: Key + Copy + Owned>(
+// For claims: whether one category beats another on what they're ranked by first.
+pub spec fn outscores<C: Key + Copy + Owned, S: Key + Copy + Owned>(
+  tally: Tally<C, S>,
+  first: read C,
+  second: read C,
+  rank_by: Ranking,
+) -> Bool {
+  match rank_by {
+    :total => tally.category_total(first) > tally.category_total(second)
+    :best_showing => tally.best_showing(first) > tally.best_showing(second)
+    :best_share => tally.has_better_share(first, second)
+  }
+}
+
+// For claims: whether a fraction is what a category is ranked by first.
+pub spec fn is_score_of<C: Key + Copy + Owned, S: Key + Copy + Owned>(
+  score: Fraction,
   tally: Tally<C, S>,
   category: read C,
   rank_by: Ranking,
-) -> Int {
+) -> Bool {
   match rank_by {
-    :total => tally.category_total(category)
-    :best_showing => tally.best_showing(category)
+    :total => score.numerator == tally.category_total(category) and score.denominator == 1
+    :best_showing => score.numerator == tally.best_showing(category) and score.denominator == 1
+    :best_share => tally.is_best_share(category, score)
   }
 }
 
@@ -32,8 +51,10 @@ pub spec fn may_precede<C: Key + Copy + Owned, S: Key + Copy + Owned>(
 ) -> Bool {
   opaque
 
-  if score_of(tally, first, rank_by) != score_of(tally, second, rank_by) {
-    score_of(tally, first, rank_by) > score_of(tally, second, rank_by)
+  if outscores(tally, first, second, rank_by) {
+    true
+  } else if outscores(tally, second, first, rank_by) {
+    false
   } else if tally.category_total(first) != tally.category_total(second) {
     tally.category_total(first) > tally.category_total(second)
   } else {
@@ -51,11 +72,11 @@ pub fn rank<C: Key + Copy + Owned, S: Key + Copy + Owned>(
   claim every candidate in result { candidate.is_required == required.has(candidate.category) }
   claim every candidate in result {
     candidate.total == tally.category_total(candidate.category)
-      and candidate.score == score_of(tally, candidate.category, rank_by)
+      and is_score_of(candidate.score, tally, candidate.category, rank_by)
   }
 
   claim every i in 0..result.size {
-    every j in 0..i { result[j].score >= result[i].score }
+    every j in 0..i { not is_larger(result[i].score, result[j].score) }
   }
 
   claim every i in 0..result.size {
@@ -64,8 +85,19 @@ pub fn rank<C: Key + Copy + Owned, S: Key + Copy + Owned>(
     }
   }
 
-  candidates = candidates_of(tally, rank_by, required)
-  candidates.sorted_by(candidate => (-candidate.score, -candidate.total, candidate.arrival))
+  var candidates = candidates_of(tally, rank_by, required)
+  candidates.sort_with(goes_before)
+  candidates
+}
+
+fn goes_before<C>(first: Candidate<C>, second: Candidate<C>) -> Bool {
+  order = first.score.compare(second.score)
+  if order != 0 { return order > 0 }
+  if first.total != second.total {
+    first.total > second.total
+  } else {
+    first.arrival < second.arrival
+  }
 }
 
 // Scores each category.
@@ -79,14 +111,15 @@ fn candidates_of<C: Key + Copy + Owned, S: Key + Copy + Owned>(
   claim every candidate in result { candidate.arrival == tally.arrival(candidate.category) }
   claim every candidate in result { candidate.total == tally.category_total(candidate.category) }
   claim every candidate in result {
-    candidate.score == score_of(tally, candidate.category, rank_by)
+    is_score_of(candidate.score, tally, candidate.category, rank_by)
   }
 
   tally.rows.map((category, row) => {
     total = row.total()
     score = match rank_by {
-      :total => total
-      :best_showing => row.best_showing(tally.totals.size)
+      :total => Fraction { numerator: total }
+      :best_showing => Fraction { numerator: row.best_showing(tally.totals.size) }
+      :best_share => tally.best_share(row)
     }
 
     prove total == tally.category_total(category)

@@ -1,5 +1,7 @@
 // The records, added up by category and series.
 
+import ./fraction { Fraction }
+
 // Sums are i128s, which no list of Ints is long enough to overflow.
 pub type Tally<C: Key + Copy + Owned, S: Key + Copy + Owned> {
   pub readonly rows: Map<C, Row<S>>,
@@ -78,6 +80,42 @@ pub spec fn Tally.best_showing(self, category: read C) -> Int {
   claim if @totals.is_empty() { result == 0 }
 
   @totals.keys().map(s => @amount(category, s)).max() else 0
+}
+
+// A row's largest share of any one series. A series of size zero has only zeros, and so is never
+// divided by.
+pub fn Tally.best_share(self, row: Row<S>) -> Fraction {
+  var best = Fraction { numerator: 0 }
+  for series, amount in row.amounts {
+    if amount == 0 { continue }
+    share = Fraction { numerator: amount.abs(), denominator: @series_size(series) }
+    if share.compare(best) > 0 { best = share }
+  }
+
+  best
+}
+
+// For claims: what a size is divided by to get its share of a series. If the series' size is zero,
+// then so is each size in it, and every share comes to zero.
+pub spec fn Tally.divisor(self, series: read S) -> Int { max(@series_size(series), 1) }
+
+// For claims: whether a category has a share of some series that's larger than all of another's.
+pub spec fn Tally.has_better_share(self, category: read C, other: read C) -> Bool {
+  any s in @totals.keys() {
+    every t in @totals.keys() {
+      magnitude(@amount(category, s)) * @divisor(t) > magnitude(@amount(other, t)) * @divisor(s)
+    }
+  }
+}
+
+// For claims: whether a fraction is a category's largest share, or is zero if it has none.
+pub spec fn Tally.is_best_share(self, category: read C, best: Fraction) -> Bool {
+  (every s in @totals.keys() {
+    magnitude(@amount(category, s)) * best.denominator <= best.numerator * @divisor(s)
+  })
+    and (best.numerator == 0 or any s in @totals.keys() {
+      best.numerator == magnitude(@amount(category, s)) and best.denominator == @divisor(s)
+    })
 }
 
 // For claims: how many other categories were seen before this one.

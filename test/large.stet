@@ -21,11 +21,20 @@ fn rows_of(records: [Record], series_count: Int) -> List<Row> {
 }
 
 // The sort is stable, so rows that tie stay in their order.
-fn ranked(rows: [Row], rank_by: Ranking) -> List<Row> {
+fn ranked(rows: [Row], series_count: Size, rank_by: Ranking) -> List<Row> {
   match rank_by {
     :total => rows.sorted_by(row => -row.total)
     :best_showing => rows.sorted_by(row => (-row.best, -row.total))
+    :best_share => {
+      sizes = series_sizes(rows, series_count)
+      rows.sorted_by(row => (-best_share(row, sizes), -row.total))
+    }
   }
+}
+
+// In whole 2^-80ths, which tells any two shares apart while sizes are below 2^40.
+fn best_share(row: Row, sizes: [i128]) -> i128 {
+  row.cells.map((series, amount) => (amount.abs() << 80) / max(sizes[series], 1)).max() else 0
 }
 
 fn shown_count(order: [Row], limit: Limit) -> Int {
@@ -62,8 +71,7 @@ fn series_sizes(rows: [Row], series_count: Size) -> List<i128> {
   sizes
 }
 
-// Returns the number of categories that are shown.
-fn check(chart: Chart<Text, Int>, order: [Row], series_count: Size, limit: Limit) -> Int {
+fn check(chart: Chart<Text, Int>, order: [Row], series_count: Size, limit: Limit) {
   cut = shown_count(order, limit)
   shown = order[..cut]
   folded = order[cut..]
@@ -92,8 +100,6 @@ fn check(chart: Chart<Text, Int>, order: [Row], series_count: Size, limit: Limit
       panic("series {name} doesn't add up")
     }
   }
-
-  cut
 }
 
 fn run(record_count: Size, category_count: Int, series_count: Size, limit: Limit) {
@@ -119,9 +125,10 @@ fn run(record_count: Size, category_count: Int, series_count: Size, limit: Limit
     inner = chart.expand() else panic("there should be a remainder")
     expanded = Clock.monotonic()
 
-    order = ranked(rows, rank_by)
-    cut = check(chart, order, series_count, limit)
-    _ = check(inner, order[cut..], series_count, limit)
+    check(chart, ranked(rows, series_count, rank_by), series_count, limit)
+    shown = Set.of(chart.categories)
+    rest = rows.filter(row => not shown.has(row.category))
+    check(inner, ranked(rest, series_count, rank_by), series_count, limit)
     Console.print(
       "{record_count} records, up to {category_count} categories, {series_count} series, by {rank_by.name}: summarized in {summarized - started}, expanded in {expanded - summarized}"
     )

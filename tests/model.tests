@@ -1,5 +1,6 @@
 // A slow, plain version of the package that works straight from the records, to compare it with.
 
+import big { Integer }
 import leaders { Chart, Limit, Ranking, Series }
 
 pub data Record { product: Int, shop: Int, units: Int }
@@ -29,8 +30,30 @@ fn size_of(rows: [Row], shop_at: Int) -> i128 { rows.sum(row => row.cells[shop_a
 // The sort is stable, so rows that tie stay in the order that they were given.
 fn ranked(rows: [Row], rank_by: Ranking) -> List<Row> {
   by_total = rows.sorted_by(row => -row.cells.sum())
-  if rank_by == :total { return by_total }
-  by_total.sorted_by(row => -(row.cells.max() else 0))
+  match rank_by {
+    :total => by_total
+    :best_showing => by_total.sorted_by(row => -(row.cells.max() else 0))
+    :best_share => by_best_share(by_total)
+  }
+}
+
+// Turns each share into a whole number of 2^-256ths. Sizes are below 2^128, so two shares that
+// differ do so by more than one of those.
+fn by_best_share(rows: [Row]) -> List<Row> {
+  sizes = List.filled_by(rows.first()?.cells.size else 0, at => size_of(rows, at))
+  var scored = rows.map(row => {
+    var best = Integer.from_int(0)
+    for at, cell in row.cells {
+      scaled = Integer.from_i128(cell.abs()).shl(256)
+      share = scaled.div_rounded(Integer.from_i128(sizes[at]), :floor) else Integer.from_int(0)
+      if share.compare(best) > 0 { best = share }
+    }
+
+    (best, row)
+  })
+
+  scored.sort_with((a, b) => a.0.compare(b.0) > 0)
+  scored.map(((_, row)) => row)
 }
 
 fn gains(rows: [Row]) -> i128 {

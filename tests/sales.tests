@@ -19,6 +19,11 @@ pub fn drinks() -> List<Sale> {
   ]
 }
 
+// One market is far smaller than the other.
+pub fn markets() -> List<Sale> {
+  [sale("a", "US", 900), sale("b", "US", 100), sale("c", "NZ", 50)]
+}
+
 // Costs are negative, and the tea was refunded.
 pub fn accounts() -> List<Sale> {
   [
