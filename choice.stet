@@ -1,6 +1,8 @@
 // Decides which of the ranked categories are shown.
 
 import ./ranking { Candidate }
+import ./shortfall { shortfall_of }
+import ./tally { Tally }
 
 pub type Count = Int where it >= 1
 pub type Hundredths = Decimal(2)
@@ -11,12 +13,18 @@ pub type Limit =
   | count(Count)
   // The fewest that cover this share of all the series together, and at least one.
   | percent(Percent)
+  // The fewest that cover this share of every series' size, and at least one.
+  | percent_of_each(Percent)
 
 // Both lists are in the order of the ranking.
 pub data Choice<C> { shown: List<C>, folded: List<C> }
 
 // Shows the required categories, and then the leaders among the others until the limit is reached.
-pub fn choose<C: Key + Copy + Owned>(ranked: [Candidate<C>], limit: Limit) -> Choice<C> {
+pub fn choose<C: Key + Copy + Owned, S: Key + Copy + Owned>(
+  tally: Tally<C, S>,
+  ranked: [Candidate<C>],
+  limit: Limit,
+) -> Choice<C> {
   spec required_count = ranked.count(candidate => candidate.is_required)
 
   claim is_permutation(result.shown + result.folded, ranked.map(candidate => candidate.category))
@@ -31,10 +39,10 @@ pub fn choose<C: Key + Copy + Owned>(ranked: [Candidate<C>], limit: Limit) -> Ch
 
   // Both lists are what you get by cutting the ranking at the first place that's enough.
   claim any cut in 0..=ranked.size {
-    result.is_cut_at(ranked, cut) and is_first_enough(ranked, cut, limit)
+    result.is_cut_at(ranked, cut) and is_first_enough(tally, ranked, cut, limit)
   }
 
-  cut = first_cut(ranked, limit)
+  cut = first_cut(tally, ranked, limit)
   shown = ranked[..cut].list() + ranked[cut..].filter(candidate => candidate.is_required)
   folded = ranked[cut..].filter(candidate => not candidate.is_required)
   proof permutation_partition(ranked[cut..], each => each.is_required, each => not each.is_required)
@@ -47,10 +55,14 @@ pub fn choose<C: Key + Copy + Owned>(ranked: [Candidate<C>], limit: Limit) -> Ch
 }
 
 // The fewest leaders that reach the limit, with the help of the required categories below them.
-fn first_cut<C: Copy + Owned>(ranked: [Candidate<C>], limit: Limit) -> Int {
+fn first_cut<C: Key + Copy + Owned, S: Key + Copy + Owned>(
+  tally: Tally<C, S>,
+  ranked: [Candidate<C>],
+  limit: Limit,
+) -> Int {
   claim 0 <= result <= ranked.size
-  claim result == ranked.size or is_enough(ranked, result, limit)
-  claim every earlier in 0..result { not is_enough(ranked, earlier, limit) }
+  claim result == ranked.size or is_enough(tally, ranked, result, limit)
+  claim every earlier in 0..result { not is_enough(tally, ranked, earlier, limit) }
   claim if limit is :count(wanted) {
     kept(ranked, result).size
       == min(max(wanted, ranked.count(each => each.is_required)), ranked.size)
@@ -59,19 +71,22 @@ fn first_cut<C: Copy + Owned>(ranked: [Candidate<C>], limit: Limit) -> Int {
   whole = ranked.sum(weight)
   required = ranked.filter(candidate => candidate.is_required)
   var count = required.size, covered = required.sum(weight)
+  var shortfall = shortfall_of(tally, share_of_each(limit))
+  for candidate in required { shortfall.show(tally, candidate.category) }
   for at, candidate in ranked {
     invariant count == at + ranked[at..].count(each => each.is_required)
     invariant covered == gains(ranked[..at]) + gains(ranked[at..].filter(each => each.is_required))
-    invariant every earlier in 0..at { not is_enough(ranked, earlier, limit) }
+    invariant every earlier in 0..at { not is_enough(tally, ranked, earlier, limit) }
     invariant if limit is :count(wanted) { required.size <= count <= max(wanted, required.size) }
 
     prove count == kept(ranked, at).size
       and covered == gains(kept(ranked, at))
       and whole == gains(ranked)
-    if is_reached(limit, count, covered, whole) { return at }
+    if is_reached(limit, count, covered, whole, shortfall.is_empty()) { return at }
     if not candidate.is_required {
       count += 1
       covered += weight(candidate)
+      shortfall.show(tally, candidate.category)
     }
   }
 
@@ -82,12 +97,21 @@ fn first_cut<C: Copy + Owned>(ranked: [Candidate<C>], limit: Limit) -> Int {
 // below, where any one category would seem to cover it.
 fn weight<C>(candidate: Candidate<C>) -> i128 { max(candidate.total, 0) }
 
+// How much of every series a limit asks for, in ten-thousandths.
+fn share_of_each(limit: Limit) -> Int {
+  match limit {
+    :count(_) | :percent(_) => 0
+    :percent_of_each(share) => share.units
+  }
+}
+
 // No limit is reached with nothing shown, so opening remainders in turn comes to an end.
-fn is_reached(limit: Limit, count: Int, covered: i128, whole: i128) -> Bool {
+fn is_reached(limit: Limit, count: Int, covered: i128, whole: i128, covers_each: Bool) -> Bool {
   match limit {
     :count(wanted) => count >= wanted
     // A Percent's units are hundredths.
     :percent(share) => count >= 1 and covered * 10_000 >= whole * share.units
+    :percent_of_each(_) => count >= 1 and covers_each
   }
 }
 
@@ -106,15 +130,16 @@ pub spec fn Choice.is_cut_at<C: Key + Copy + Owned>(
 }
 
 // For claims: whether a cut is the first that reaches the limit, or else keeps everything.
-pub spec fn is_first_enough<C: Copy + Owned>(
+pub spec fn is_first_enough<C: Key + Copy + Owned, S: Key + Copy + Owned>(
+  tally: Tally<C, S>,
   ranked: [Candidate<C>],
   cut: Int,
   limit: Limit,
 ) -> Bool {
   require 0 <= cut <= ranked.size
 
-  (cut == ranked.size or is_enough(ranked, cut, limit))
-    and every earlier in 0..cut { not is_enough(ranked, earlier, limit) }
+  (cut == ranked.size or is_enough(tally, ranked, cut, limit))
+    and every earlier in 0..cut { not is_enough(tally, ranked, earlier, limit) }
 }
 
 // The leaders above a cut, and the required categories below it.
@@ -128,12 +153,21 @@ pub spec fn gains<C: Copy + Owned>(candidates: [Candidate<C>]) -> Int {
   candidates.sum(candidate => if candidate.total > 0 { candidate.total } else { 0 })
 }
 
-pub spec fn is_enough<C: Copy + Owned>(ranked: [Candidate<C>], cut: Int, limit: Limit) -> Bool {
+pub spec fn is_enough<C: Key + Copy + Owned, S: Key + Copy + Owned>(
+  tally: Tally<C, S>,
+  ranked: [Candidate<C>],
+  cut: Int,
+  limit: Limit,
+) -> Bool {
   require 0 <= cut <= ranked.size
 
   shown = kept(ranked, cut)
   match limit {
     :count(wanted) => shown.size >= wanted
     :percent(share) => shown.size > 0 and gains(shown) * 100 * 100 >= gains(ranked) * share.units
+    :percent_of_each(share) => shown.size > 0 and every s in tally.totals.keys() {
+      tally.size_of(shown.map(candidate => candidate.category), s) * 100 * 100
+        >= tally.series_size(s) * share.units
+    }
   }
 }

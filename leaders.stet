@@ -15,6 +15,7 @@ pub type Ranking = ranking.Ranking
 // How many categories to show. `:count(n)` asks for n, apart from the remainder.
 // `:percent(p)` asks for the fewest leaders that cover p% of all the series together, and at least
 // one. A category whose total is negative is left out of that share.
+// `:percent_of_each(p)` asks for the fewest that cover p% of every series' size, and at least one.
 pub type Limit = choice.Limit
 
 // A whole number, from 1 up.

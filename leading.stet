@@ -49,14 +49,25 @@ spec fn reaches<C: Key + Copy + Owned, S: Key + Copy + Owned>(
   whole: Int,
   limit: Limit,
 ) -> Bool {
-  match limit {
+  shown.size > 0 and match limit {
     :count(wanted) => shown.size >= wanted
-    :percent(share) => {
-      // The scale comes from the type, so this doesn't share the code's number for it.
-      everything: Percent = 100
-      shown.size > 0 and gains(tally, shown) * everything.units >= whole * share.units
-    }
+    :percent(share) => covers(gains(tally, shown), whole, share)
+    :percent_of_each(share) => covers_each(tally, shown, share)
   }
+}
+
+spec fn covers(part: Int, whole: Int, share: Percent) -> Bool {
+  // The scale comes from the type, so this doesn't share the code's number for it.
+  everything: Percent = 100
+  part * everything.units >= whole * share.units
+}
+
+spec fn covers_each<C: Key + Copy + Owned, S: Key + Copy + Owned>(
+  tally: Tally<C, S>,
+  shown: [C],
+  share: Percent,
+) -> Bool {
+  every s in tally.totals.keys() { covers(tally.size_of(shown, s), tally.series_size(s), share) }
 }
 
 spec fn gains<C: Key + Copy + Owned, S: Key + Copy + Owned>(
@@ -79,7 +90,7 @@ pub fn leaders_of<C: Key + Copy + Owned, S: Key + Copy + Owned>(
   claim fits_limit(tally, result.shown, result.folded, limit, required)
 
   ranked = ranking.rank(tally, rank_by, Set.of(required))
-  chosen = choice.choose(ranked, limit)
+  chosen = choice.choose(tally, ranked, limit)
   spec order = ranked.map(candidate => candidate.category)
   prove every c: C { tally.rows.has(c) == order.has(c) }
   prove every c in required { tally.rows.has(c) == chosen.shown.has(c) }
@@ -95,13 +106,13 @@ pub fn leaders_of<C: Key + Copy + Owned, S: Key + Copy + Owned>(
 
   prove gains(tally, chosen.shown + chosen.folded) == gains(tally, order)
   prove every cut in 0..=ranked.size {
-    if chosen.is_cut_at(ranked, cut) and choice.is_first_enough(ranked, cut, limit) {
+    if chosen.is_cut_at(ranked, cut) and choice.is_first_enough(tally, ranked, cut, limit) {
       fits_limit(tally, chosen.shown, chosen.folded, limit, required)
     }
   } by {
     cut_by_category(chosen, ranked, cut, required)
     prove every at in 0..=cut {
-      choice.is_enough(ranked, at, limit)
+      choice.is_enough(tally, ranked, at, limit)
         == reaches(tally, kept(order, at, required), gains(tally, order), limit)
     } by {
       enough_by_category(tally, ranked, at, limit, required)
@@ -183,7 +194,7 @@ proof fn enough_by_category<C: Key + Copy + Owned, S: Key + Copy + Owned>(
   require every candidate in ranked { candidate.is_required == required.has(candidate.category) }
   require every candidate in ranked { candidate.total == tally.category_total(candidate.category) }
 
-  claim choice.is_enough(ranked, cut, limit)
+  claim choice.is_enough(tally, ranked, cut, limit)
     == reaches(tally, kept(order, cut, required), gains(tally, order), limit)
 
   filter_by_category(ranked[cut..], required)

@@ -54,12 +54,15 @@ spec fn hides_no_leader(
 
 // The harm to rule out: something was folded, though the chart has room or doesn't cover its share.
 spec fn is_full(chart: Chart<Text, Int>, records: [Record], limit: Limit) -> Bool {
+  everything: Percent = 100
   chart.folded.is_empty() or match limit {
     :count(wanted) => chart.categories.size >= wanted
     :percent(share) => {
-      everything: Percent = 100
       gains(records, chart.categories) * everything.units
         >= gains(records, chart.categories + chart.folded) * share.units
+    }
+    :percent_of_each(share) => every line in chart.series {
+      line.shown_size * everything.units >= line.size * share.units
     }
   }
 }

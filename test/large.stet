@@ -1,7 +1,7 @@
 // Runs the package on far more data than a chart would have, and checks which categories it chose,
 // their order and every amount.
 
-import leaders { Chart, Limit, Ranking, Series }
+import leaders { Chart, Limit, Percent, Ranking, Series }
 import random
 
 data Record { category: Text, series: Int, amount: Int }
@@ -37,20 +37,37 @@ fn best_share(row: Row, sizes: [i128]) -> i128 {
   row.cells.map((series, amount) => (amount.abs() << 80) / max(sizes[series], 1)).max() else 0
 }
 
-fn shown_count(order: [Row], limit: Limit) -> Int {
+fn shown_count(order: [Row], series_count: Size, limit: Limit) -> Int {
   match limit {
     :count(count) => min(count, order.size)
-    :percent(share) => {
-      whole = order.sum(row => max(row.total, 0))
-      var covered = i128(0)
-      for at, row in order {
-        covered += max(row.total, 0)
-        if covered * 100 * 100 >= whole * share.units { return at + 1 }
-      }
+    :percent(share) => count_for_all(order, share)
+    :percent_of_each(share) => count_for_each(order, series_count, share)
+  }
+}
 
-      order.size
+fn count_for_all(order: [Row], share: Percent) -> Int {
+  whole = order.sum(row => max(row.total, 0))
+  var covered = i128(0)
+  for at, row in order {
+    covered += max(row.total, 0)
+    if covered * 100 * 100 >= whole * share.units { return at + 1 }
+  }
+
+  order.size
+}
+
+// It takes every row up to the last one that adds to a series which is still short.
+fn count_for_each(order: [Row], series_count: Size, share: Percent) -> Int {
+  sizes = series_sizes(order, series_count)
+  var covered = List.filled(series_count, i128(0)), count = 1
+  for at, row in order {
+    for series, amount in row.cells {
+      if covered[series] * 100 * 100 < sizes[series] * share.units { count = at + 1 }
+      covered[series] += amount.abs()
     }
   }
+
+  count
 }
 
 fn series_sums(rows: [Row], series_count: Size) -> List<i128> {
@@ -72,7 +89,7 @@ fn series_sizes(rows: [Row], series_count: Size) -> List<i128> {
 }
 
 fn check(chart: Chart<Text, Int>, order: [Row], series_count: Size, limit: Limit) {
-  cut = shown_count(order, limit)
+  cut = shown_count(order, series_count, limit)
   shown = order[..cut]
   folded = order[cut..]
   if chart.categories != shown.map(row => row.category) { panic("the leaders are wrong") }
@@ -130,7 +147,7 @@ fn run(record_count: Size, category_count: Int, series_count: Size, limit: Limit
     rest = rows.filter(row => not shown.has(row.category))
     check(inner, ranked(rest, series_count, rank_by), series_count, limit)
     Console.print(
-      "{record_count} records, up to {category_count} categories, {series_count} series, by {rank_by.name}: summarized in {summarized - started}, expanded in {expanded - summarized}"
+      "{record_count} records, up to {category_count} categories, {series_count} series, {limit}, by {rank_by.name}: summarized in {summarized - started}, expanded in {expanded - summarized}"
     )
   }
 }
@@ -138,5 +155,6 @@ fn run(record_count: Size, category_count: Int, series_count: Size, limit: Limit
 fn main() {
   run(2_000_000, 60, 12, :count(5))
   run(1_000_000, 500_000, 4, :percent(80))
+  run(1_000_000, 500_000, 4, :percent_of_each(80))
   run(1_000_000, 100_000, 100_000, :count(10))
 }

@@ -1,7 +1,7 @@
 // A slow, plain version of the package that works straight from the records, to compare it with.
 
 import big { Integer }
-import leaders { Chart, Limit, Ranking, Series }
+import leaders { Chart, Limit, Percent, Ranking, Series }
 
 pub data Record { product: Int, shop: Int, units: Int }
 pub data Request { limit: Limit, rank_by: Ranking, required: List<Int> }
@@ -60,6 +60,14 @@ fn gains(rows: [Row]) -> i128 {
   rows.map(row => row.cells.sum()).filter(sum => sum > 0).sum()
 }
 
+fn covers_each(kept: [Row], all: [Row], share: Percent) -> Bool {
+  for at in 0..all[0].cells.size {
+    if size_of(kept, at) * 100 * 100 < size_of(all, at) * share.units { return false }
+  }
+
+  true
+}
+
 // Tries longer and longer runs of leaders, each with the required products, until one is enough.
 fn shown(order: [Row], request: Request) -> List<Row> {
   for run in 0..order.size {
@@ -67,6 +75,7 @@ fn shown(order: [Row], request: Request) -> List<Row> {
     is_enough = match request.limit {
       :count(count) => kept.size >= count
       :percent(share) => kept.size > 0 and gains(kept) * 100 * 100 >= gains(order) * share.units
+      :percent_of_each(share) => kept.size > 0 and covers_each(kept, order, share)
     }
 
     if is_enough { return kept }

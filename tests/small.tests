@@ -34,7 +34,15 @@ test "every level agrees with the model" (
 
 // Generated limits are often too large to fold anything, so this tries the tight ones in full.
 test "every small table agrees with the model" {
-  limits: List<Limit> = [:count(1), :count(2), :percent(50), :percent(66.67), :percent(100)]
+  limits: List<Limit> = [
+    :count(1),
+    :count(2),
+    :percent(50),
+    :percent(66.67),
+    :percent(100),
+    :percent_of_each(50),
+    :percent_of_each(100),
+  ]
   request = SmallRequest {
     limit: each(limits),
     rank_by: each(Ranking.all),

@@ -46,7 +46,7 @@ fn draw_required(edit rng: Rng, count: Size, shape: Shape) -> List<Int> {
 
 test "sixty categories in twelve series agree with the model" {
   shape = Shape { products: 60, shops: 12, amounts: each(Amounts.all), filling: each(Filling.all) }
-  limits: List<Limit> = [:count(7), :count(40), :percent(80)]
+  limits: List<Limit> = [:count(7), :count(40), :percent(80), :percent_of_each(80)]
   var rng = random.new(1)
   records = draw_records(edit rng, shape)
   request = Request {
@@ -63,6 +63,7 @@ fn draw_request(edit rng: Rng, shape: Shape) -> Request {
     :count(rng.between(1, shape.products)),
     :count(rng.between(1, 10)),
     :percent(leaders.Hundredths.units(rng.between(1, 10_000))),
+    :percent_of_each(leaders.Hundredths.units(rng.between(1, 10_000))),
   ]
 
   Request {

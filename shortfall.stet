@@ -1,0 +1,43 @@
+// Keeps track of the series that the shown categories don't yet cover far enough.
+
+import ./tally { Tally }
+
+// A covered series has no entry, so a step costs only as much as its category's own amounts,
+// however many series there are.
+pub type Shortfall<S: Key + Copy + Owned> {
+  // How much more of each series' size has to be shown, in ten-thousandths.
+  lacking: Map<S, i128>,
+}
+
+// For claims: what a series lacks, in ten-thousandths.
+pub spec fn Shortfall.of(self, series: read S) -> Int { @lacking.get(series) else 0 }
+
+// What each series lacks of a share of its size, in ten-thousandths, while nothing is shown.
+pub fn shortfall_of<C: Key + Copy + Owned, S: Key + Copy + Owned>(
+  tally: Tally<C, S>,
+  share: Int,
+) -> Shortfall<S> {
+  var lacking = Map<S, i128>()
+  for series, totals in tally.totals {
+    if totals.size * share > 0 { lacking[series] = totals.size * share }
+  }
+
+  Shortfall { lacking }
+}
+
+pub fn Shortfall.is_empty(self) -> Bool { @lacking.is_empty() }
+
+// Counts a category's sizes as shown.
+pub fn Shortfall.show<S: Key + Copy + Owned, C: Key + Copy + Owned>(
+  edit self,
+  tally: Tally<C, S>,
+  category: read C,
+) {
+  if @lacking.is_empty() { return }
+  row = tally.rows.get(category) else return
+  for series, amount in row.amounts {
+    before = @lacking.get(series) else continue
+    left = before - amount.abs() * 10_000
+    if left > 0 { @lacking[series] = left } else { @lacking.swap_remove(series) }
+  }
+}
