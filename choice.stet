@@ -15,6 +15,9 @@ pub type Limit =
   | percent(Percent)
   // The fewest that cover this share of every series' size, and at least one.
   | percent_of_each(Percent)
+  // These stop at the share or at the ceiling, whichever is reached first.
+  | percent_with_ceiling(Percent, at_most: Count)
+  | percent_of_each_with_ceiling(Percent, at_most: Count)
 
 // Both lists are in the order of the ranking.
 pub data Choice<C> { shown: List<C>, folded: List<C> }
@@ -100,18 +103,19 @@ fn weight<C>(candidate: Candidate<C>) -> i128 { max(candidate.total, 0) }
 // How much of every series a limit asks for, in ten-thousandths.
 fn share_of_each(limit: Limit) -> Int {
   match limit {
-    :count(_) | :percent(_) => 0
-    :percent_of_each(share) => share.units
+    :count(_) | :percent(_) | :percent_with_ceiling(_, _) => 0
+    :percent_of_each(share) | :percent_of_each_with_ceiling(share, _) => share.units
   }
 }
 
 // No limit is reached with nothing shown, so opening remainders in turn comes to an end.
 fn is_reached(limit: Limit, count: Int, covered: i128, whole: i128, covers_each: Bool) -> Bool {
-  match limit {
+  count >= 1 and match limit {
     :count(wanted) => count >= wanted
+    :percent_with_ceiling(_, most) | :percent_of_each_with_ceiling(_, most) if count >= most => true
     // A Percent's units are hundredths.
-    :percent(share) => count >= 1 and covered * 10_000 >= whole * share.units
-    :percent_of_each(_) => count >= 1 and covers_each
+    :percent(share) | :percent_with_ceiling(share, _) => covered * 10_000 >= whole * share.units
+    :percent_of_each(_) | :percent_of_each_with_ceiling(_, _) => covers_each
   }
 }
 
@@ -162,12 +166,16 @@ pub spec fn is_enough<C: Key + Copy + Owned, S: Key + Copy + Owned>(
   require 0 <= cut <= ranked.size
 
   shown = kept(ranked, cut)
-  match limit {
+  shown.size > 0 and match limit {
     :count(wanted) => shown.size >= wanted
-    :percent(share) => shown.size > 0 and gains(shown) * 100 * 100 >= gains(ranked) * share.units
-    :percent_of_each(share) => shown.size > 0 and every s in tally.totals.keys() {
-      tally.size_of(shown.map(candidate => candidate.category), s) * 100 * 100
-        >= tally.series_size(s) * share.units
-    }
+    :percent_with_ceiling(_, most) | :percent_of_each_with_ceiling(_, most) if shown.size >= most =>
+      true
+    :percent(share) | :percent_with_ceiling(share, _) =>
+      gains(shown) * 100 * 100 >= gains(ranked) * share.units
+    :percent_of_each(share)
+      | :percent_of_each_with_ceiling(share, _) => every s in tally.totals.keys() {
+        tally.size_of(shown.map(candidate => candidate.category), s) * 100 * 100
+          >= tally.series_size(s) * share.units
+      }
   }
 }

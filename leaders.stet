@@ -16,6 +16,8 @@ pub type Ranking = ranking.Ranking
 // `:percent(p)` asks for the fewest leaders that cover p% of all the series together, and at least
 // one. A category whose total is negative is left out of that share.
 // `:percent_of_each(p)` asks for the fewest that cover p% of every series' size, and at least one.
+// `:percent_with_ceiling(p, at_most: n)` and `:percent_of_each_with_ceiling(p, at_most: n)` also
+// stop at n categories, if that comes first.
 pub type Limit = choice.Limit
 
 // A whole number, from 1 up.

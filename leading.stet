@@ -53,6 +53,10 @@ spec fn reaches<C: Key + Copy + Owned, S: Key + Copy + Owned>(
     :count(wanted) => shown.size >= wanted
     :percent(share) => covers(gains(tally, shown), whole, share)
     :percent_of_each(share) => covers_each(tally, shown, share)
+    :percent_with_ceiling(share, most) =>
+      shown.size >= most or covers(gains(tally, shown), whole, share)
+    :percent_of_each_with_ceiling(share, most) =>
+      shown.size >= most or covers_each(tally, shown, share)
   }
 }
 

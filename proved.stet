@@ -57,19 +57,26 @@ spec fn is_full(chart: Chart<Text, Int>, records: [Record], limit: Limit) -> Boo
   everything: Percent = 100
   chart.folded.is_empty() or match limit {
     :count(wanted) => chart.categories.size >= wanted
-    :percent(share) => {
+    :percent_with_ceiling(_, most) | :percent_of_each_with_ceiling(_, most)
+      if chart.categories.size >= most => true
+    :percent(share) | :percent_with_ceiling(share, _) => {
       gains(records, chart.categories) * everything.units
         >= gains(records, chart.categories + chart.folded) * share.units
     }
-    :percent_of_each(share) => every line in chart.series {
-      line.shown_size * everything.units >= line.size * share.units
-    }
+    :percent_of_each(share)
+      | :percent_of_each_with_ceiling(share, _) => every line in chart.series {
+        line.shown_size * everything.units >= line.size * share.units
+      }
   }
 }
 
 // The harm to rule out: a chart has more categories than it has room for, and none was required.
 spec fn is_uncrowded(chart: Chart<Text, Int>, limit: Limit) -> Bool {
-  if limit is :count(wanted) { chart.categories.size <= wanted } else { true }
+  match limit {
+    :count(most) | :percent_with_ceiling(_, most) | :percent_of_each_with_ceiling(_, most) =>
+      chart.categories.size <= most
+    :percent(_) | :percent_of_each(_) => true
+  }
 }
 
 pub fn summarize_any(

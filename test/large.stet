@@ -42,6 +42,9 @@ fn shown_count(order: [Row], series_count: Size, limit: Limit) -> Int {
     :count(count) => min(count, order.size)
     :percent(share) => count_for_all(order, share)
     :percent_of_each(share) => count_for_each(order, series_count, share)
+    :percent_with_ceiling(share, most) => min(count_for_all(order, share), most)
+    :percent_of_each_with_ceiling(share, most) =>
+      min(count_for_each(order, series_count, share), most)
   }
 }
 
@@ -154,7 +157,9 @@ fn run(record_count: Size, category_count: Int, series_count: Size, limit: Limit
 
 fn main() {
   run(2_000_000, 60, 12, :count(5))
+  run(2_000_000, 60, 12, :percent_with_ceiling(80, at_most: 30))
   run(1_000_000, 500_000, 4, :percent(80))
   run(1_000_000, 500_000, 4, :percent_of_each(80))
   run(1_000_000, 100_000, 100_000, :count(10))
+  run(1_000_000, 100_000, 100_000, :percent_of_each_with_ceiling(80, at_most: 10))
 }

@@ -68,17 +68,22 @@ fn covers_each(kept: [Row], all: [Row], share: Percent) -> Bool {
   true
 }
 
+fn is_enough(kept: [Row], all: [Row], limit: Limit) -> Bool {
+  match limit {
+    :count(count) => kept.size >= count
+    :percent(share) => kept.size > 0 and gains(kept) * 100 * 100 >= gains(all) * share.units
+    :percent_of_each(share) => kept.size > 0 and covers_each(kept, all, share)
+    :percent_with_ceiling(share, most) => kept.size >= most or is_enough(kept, all, :percent(share))
+    :percent_of_each_with_ceiling(share, most) =>
+      kept.size >= most or is_enough(kept, all, :percent_of_each(share))
+  }
+}
+
 // Tries longer and longer runs of leaders, each with the required products, until one is enough.
 fn shown(order: [Row], request: Request) -> List<Row> {
   for run in 0..order.size {
     kept = order[..run].list() + order[run..].filter(row => request.required.has(row.product))
-    is_enough = match request.limit {
-      :count(count) => kept.size >= count
-      :percent(share) => kept.size > 0 and gains(kept) * 100 * 100 >= gains(order) * share.units
-      :percent_of_each(share) => kept.size > 0 and covers_each(kept, order, share)
-    }
-
-    if is_enough { return kept }
+    if is_enough(kept, order, request.limit) { return kept }
   }
 
   order.list()

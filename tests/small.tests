@@ -42,6 +42,8 @@ test "every small table agrees with the model" {
     :percent(100),
     :percent_of_each(50),
     :percent_of_each(100),
+    :percent_with_ceiling(66.67, at_most: 2),
+    :percent_of_each_with_ceiling(66.67, at_most: 2),
   ]
   request = SmallRequest {
     limit: each(limits),

@@ -46,7 +46,13 @@ fn draw_required(edit rng: Rng, count: Size, shape: Shape) -> List<Int> {
 
 test "sixty categories in twelve series agree with the model" {
   shape = Shape { products: 60, shops: 12, amounts: each(Amounts.all), filling: each(Filling.all) }
-  limits: List<Limit> = [:count(7), :count(40), :percent(80), :percent_of_each(80)]
+  limits: List<Limit> = [
+    :count(7),
+    :count(40),
+    :percent(80),
+    :percent_of_each(80),
+    :percent_of_each_with_ceiling(80, at_most: 30),
+  ]
   var rng = random.new(1)
   records = draw_records(edit rng, shape)
   request = Request {
@@ -59,11 +65,14 @@ test "sixty categories in twelve series agree with the model" {
 }
 
 fn draw_request(edit rng: Rng, shape: Shape) -> Request {
+  share = leaders.Hundredths.units(rng.between(1, 10_000))
   limits: List<Limit> = [
     :count(rng.between(1, shape.products)),
     :count(rng.between(1, 10)),
-    :percent(leaders.Hundredths.units(rng.between(1, 10_000))),
-    :percent_of_each(leaders.Hundredths.units(rng.between(1, 10_000))),
+    :percent(share),
+    :percent_of_each(share),
+    :percent_with_ceiling(share, rng.between(1, shape.products)),
+    :percent_of_each_with_ceiling(share, rng.between(1, shape.products)),
   ]
 
   Request {
