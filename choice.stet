@@ -2,7 +2,7 @@
 
 import ./ranking { Candidate }
 import ./shortfall { shortfall_of }
-import ./tally { Tally }
+import ./tally { Tally, magnitude }
 
 pub type Count = Int where it >= 1
 pub type Hundredths = Decimal(2)
@@ -75,16 +75,37 @@ fn first_cut<C: Key + Copy + Owned, S: Key + Copy + Owned>(
   required = ranked.filter(candidate => candidate.is_required)
   var count = required.size, covered = required.sum(weight)
   var shortfall = shortfall_of(tally, share_of_each(limit))
-  for candidate in required { shortfall.show(tally, candidate.category) }
+  for at, candidate in required {
+    invariant every s: S {
+      shortfall.of(s) == lack(tally, s, limit, size_in(tally, required[..at], s))
+    }
+
+    shortfall.show(tally, candidate.category)
+  }
+
   for at, candidate in ranked {
     invariant count == at + ranked[at..].count(each => each.is_required)
     invariant covered == gains(ranked[..at]) + gains(ranked[at..].filter(each => each.is_required))
+    invariant every s: S {
+      shortfall.of(s) == lack(
+        tally,
+        s,
+        limit,
+        size_in(tally, ranked[..at], s)
+          + size_in(tally, ranked[at..].filter(each => each.is_required), s),
+      )
+    }
+
     invariant every earlier in 0..at { not is_enough(tally, ranked, earlier, limit) }
     invariant if limit is :count(wanted) { required.size <= count <= max(wanted, required.size) }
 
     prove count == kept(ranked, at).size
       and covered == gains(kept(ranked, at))
       and whole == gains(ranked)
+    prove every s: S {
+      shortfall.of(s) == lack(tally, s, limit, size_in(tally, kept(ranked, at), s))
+    }
+
     if is_reached(limit, count, covered, whole, shortfall.is_empty()) { return at }
     if not candidate.is_required {
       count += 1
@@ -157,6 +178,26 @@ pub spec fn gains<C: Copy + Owned>(candidates: [Candidate<C>]) -> Int {
   candidates.sum(candidate => if candidate.total > 0 { candidate.total } else { 0 })
 }
 
+pub spec fn size_in<C: Key + Copy + Owned, S: Key + Copy + Owned>(
+  tally: Tally<C, S>,
+  candidates: [Candidate<C>],
+  series: read S,
+) -> Int {
+  claim result >= 0
+
+  candidates.sum(candidate => magnitude(tally.amount(candidate.category, series)))
+}
+
+// What a series lacks of a limit's share, in ten-thousandths, once this much of its size is shown.
+spec fn lack<C: Key + Copy + Owned, S: Key + Copy + Owned>(
+  tally: Tally<C, S>,
+  series: read S,
+  limit: Limit,
+  shown: Int,
+) -> Int {
+  max(tally.series_size(series) * share_of_each(limit) - shown * 10_000, 0)
+}
+
 pub spec fn is_enough<C: Key + Copy + Owned, S: Key + Copy + Owned>(
   tally: Tally<C, S>,
   ranked: [Candidate<C>],
@@ -174,8 +215,7 @@ pub spec fn is_enough<C: Key + Copy + Owned, S: Key + Copy + Owned>(
       gains(shown) * 100 * 100 >= gains(ranked) * share.units
     :percent_of_each(share)
       | :percent_of_each_with_ceiling(share, _) => every s in tally.totals.keys() {
-        tally.size_of(shown.map(candidate => candidate.category), s) * 100 * 100
-          >= tally.series_size(s) * share.units
+        size_in(tally, shown, s) * 100 * 100 >= tally.series_size(s) * share.units
       }
   }
 }

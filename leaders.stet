@@ -6,7 +6,7 @@ pub module
 import ./choice
 import ./leading
 import ./ranking
-import ./tally { Tally }
+import ./tally { Tally, magnitude }
 
 // How categories are compared: by `:total`, by `:best_showing` in any one series, or by
 // `:best_share` of any one series' size.
@@ -67,6 +67,13 @@ pub type Chart<C: Key + Copy + Owned, S: Key + Copy + Owned> {
     line.remainder == @folded.sum(c => @rest.amount(c, line.name))
   }
 
+  // A series' size is that of all the categories, and its shown size is that of the shown ones.
+  claim every line in @series {
+    line.size == @whole.size_of(@categories + @folded, line.name)
+      and line.size == @whole.series_size(line.name)
+      and line.shown_size == @whole.size_of(@categories, line.name)
+  }
+
   // No category is listed twice, or is both shown and folded.
   claim (@categories + @folded).all_distinct(c => c)
 
@@ -82,11 +89,57 @@ pub spec fn Chart.folded_amount(self, category: read C, series: read S) -> Int {
   @rest.amount(category, series)
 }
 
+// For claims: the amount in one series of a category that's shown or folded.
+pub spec fn Chart.amount_of(self, category: read C, series: read S) -> Int {
+  @whole.amount(category, series)
+}
+
 // For claims: the sum over all the series of a category that's shown or folded.
 pub spec fn Chart.total_of(self, category: read C) -> Int { @whole.category_total(category) }
 
 // For claims: its largest amount in any one series.
 pub spec fn Chart.best_showing_of(self, category: read C) -> Int { @whole.best_showing(category) }
+
+// For claims: whether it has a share of some series that's larger than all of another's.
+pub spec fn Chart.has_better_share(self, category: read C, other: read C) -> Bool {
+  claim result == any line in @series {
+    every rival in @series {
+      magnitude(@amount_of(category, line.name)) * max(rival.size, 1)
+        > magnitude(@amount_of(other, rival.name)) * max(line.size, 1)
+    }
+  }
+
+  prove @series.size == @whole.totals.keys().size
+  prove every at, line in @series {
+    line.name == @whole.totals.keys()[at] and max(line.size, 1) == @whole.divisor(line.name)
+  }
+
+  prove every at, s in @whole.totals.keys() {
+    @series[at].name == s and max(@series[at].size, 1) == @whole.divisor(s)
+  }
+
+  @whole.has_better_share(category, other)
+}
+
+// For claims: the sum of some categories' sizes in a series.
+pub spec fn Chart.size_of(self, categories: [C], series: read S) -> Int {
+  @whole.size_of(categories, series)
+}
+
+// For claims: whether their sizes reach a share of every series' size.
+pub spec fn Chart.covers_each(self, categories: [C], share: Percent) -> Bool {
+  claim result == every line in @series {
+    everything: Percent = 100
+    @size_of(categories, line.name) * everything.units >= line.size * share.units
+  }
+
+  prove every at, line in @series { line.name == @whole.totals.keys()[at] }
+  prove every at, s in @whole.totals.keys() {
+    @series[at].name == s and @series[at].size == @whole.series_size(s)
+  }
+
+  leading.covers_each(@whole, categories, share)
+}
 
 // For claims: a number that's lower for a category that was seen earlier.
 pub spec fn Chart.arrival_of(self, category: read C) -> Int { @whole.arrival(category) }
@@ -179,7 +232,16 @@ pub fn summarize<R, C: Key + Copy + Owned, S: Key + Copy + Owned, E>(
     result.fits_limit(limit, required) and result.kept_limit() == limit
   }
 
-  // What a category is ranked by comes from its own records.
+  // What a category is ranked and sized by comes from its own records.
+  claim if succeeds {
+    every c: C {
+      every s: S {
+        result.amount_of(c, s)
+          == records.sum(r => if category(r) == c and series(r) == s { amount(r) } else { 0 })
+      }
+    }
+  }
+
   claim if succeeds {
     every c: C {
       result.total_of(c) == records.sum(r => if category(r) == c { amount(r) } else { 0 })
@@ -276,18 +338,7 @@ pub fn summarize<R, C: Key + Copy + Owned, S: Key + Copy + Owned, E>(
     tally.include(wanted)
   }
 
-  spec whole = tally
-  chart = chart_of(tally, limit, rank_by, required)
-  prove every s in whole.totals.keys() {
-    any line in chart.series { line.name == s }
-  }
-
-  prove every c: C {
-    chart.series.is_empty()
-      or any line in chart.series { chart.best_showing_of(c) == whole.amount(c, line.name) }
-  }
-
-  chart
+  chart_of(tally, limit, rank_by, required)
 }
 
 // For claims: the items without their repeats, in the order that they first come.
@@ -367,6 +418,12 @@ pub fn Chart.expand(
     }
   }
 
+  claim if result is some(inner) {
+    every c in @folded {
+      every s: S { inner.amount_of(c, s) == @amount_of(c, s) }
+    }
+  }
+
   if not @has_remainder() { return none }
   chart_of(copy @rest, limit else @limit, rank_by else @rank_by, required)
 }
@@ -393,6 +450,12 @@ fn chart_of<C: Key + Copy + Owned, S: Key + Copy + Owned>(
 
   chosen = leading.leaders_of(tally, limit, rank_by, required)
   proof tally.is_split_into(chosen.shown, chosen.folded)
+  prove every s: S {
+    tally.series_size(s) == tally.size_of(chosen.shown + chosen.folded, s)
+  } by {
+    tally.sizes_by_category(chosen.shown + chosen.folded, s)
+  }
+
   series = split_series(tally, chosen.shown)
   tally.remove_all(chosen.shown)
   proof tally.has_the_rest(old tally, chosen.shown, chosen.folded)
@@ -421,6 +484,10 @@ fn split_series<C: Key + Copy + Owned, S: Key + Copy + Owned>(
       and line.remainder == line.total - shown.sum(c => tally.amount(c, line.name))
   }
 
+  claim every line in result {
+    line.size == tally.series_size(line.name) and line.shown_size == tally.size_of(shown, line.name)
+  }
+
   tally.totals.map((name, totals) => {
     amounts = shown.map(category => tally.amount(category, name))
     Series {
@@ -429,7 +496,15 @@ fn split_series<C: Key + Copy + Owned, S: Key + Copy + Owned>(
       remainder: totals.amount - amounts.sum(),
       total: totals.amount,
       size: totals.size,
-      shown_size: amounts.sum(amount => amount.abs()),
+      shown_size: sum_of_sizes(amounts),
     }
   })
+}
+
+fn sum_of_sizes(amounts: [i128]) -> i128 {
+  claim result == amounts.sum(amount => magnitude(amount))
+
+  var sum = i128(0)
+  for amount in amounts { sum += amount.abs() }
+  sum
 }

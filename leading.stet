@@ -66,7 +66,8 @@ spec fn covers(part: Int, whole: Int, share: Percent) -> Bool {
   part * everything.units >= whole * share.units
 }
 
-spec fn covers_each<C: Key + Copy + Owned, S: Key + Copy + Owned>(
+// For claims: whether some categories' sizes reach a share of every series' size.
+pub spec fn covers_each<C: Key + Copy + Owned, S: Key + Copy + Owned>(
   tally: Tally<C, S>,
   shown: [C],
   share: Percent,
@@ -204,6 +205,10 @@ proof fn enough_by_category<C: Key + Copy + Owned, S: Key + Copy + Owned>(
   filter_by_category(ranked[cut..], required)
   shown = choice.kept(ranked, cut)
   prove every candidate in shown { candidate.total == tally.category_total(candidate.category) }
+  prove shown.map(candidate => candidate.category) == kept(order, cut, required)
+  prove every s: S {
+    choice.size_in(tally, shown, s) == tally.size_of(kept(order, cut, required), s)
+  }
 }
 
 // The first cut that reaches the limit fits it.

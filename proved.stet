@@ -2,6 +2,7 @@
 // is given, so this gives `summarize` some that can return anything, with any other arguments.
 
 import ./leaders { Chart, Limit, Percent, Ranking }
+import ./tally { magnitude }
 
 pub data Record { category: Text, series: Int, amount: Int }
 
@@ -17,6 +18,10 @@ spec fn cell(records: [Record], category: Text, series: Int) -> Int {
 
 spec fn size(records: [Record], category: Text, series: Int) -> Int {
   cell(records, category, series).abs()
+}
+
+spec fn sizes(records: [Record], categories: [Text], series: Int) -> Int {
+  categories.sum(category => size(records, category, series))
 }
 
 // What some categories sold, leaving out those that made a loss.
@@ -41,13 +46,25 @@ spec fn hides_no_leader(
             cell(records, hidden, line.name) <= cell(records, shown, other.name)
           }
         }
-        :best_share => every line in chart.series {
-          any other in chart.series {
-            size(records, hidden, line.name) * max(other.size, 1)
-              <= size(records, shown, other.name) * max(line.size, 1)
-          }
-        }
+        :best_share => has_no_better_share(chart, records, hidden, shown)
       }
+    }
+  }
+}
+
+// Whether each share that one category has is matched by some share of the other's.
+spec fn has_no_better_share(
+  chart: Chart<Text, Int>,
+  records: [Record],
+  hidden: Text,
+  shown: Text,
+) -> Bool {
+  opaque
+
+  every line in chart.series {
+    any other in chart.series {
+      size(records, hidden, line.name) * max(other.size, 1)
+        <= size(records, shown, other.name) * max(line.size, 1)
     }
   }
 }
@@ -79,6 +96,49 @@ spec fn is_uncrowded(chart: Chart<Text, Int>, limit: Limit) -> Bool {
   }
 }
 
+// The harm to rule out: a share of each series shows a leader, though every series was covered by
+// those above it and the required ones.
+spec fn is_lean(
+  chart: Chart<Text, Int>,
+  records: [Record],
+  limit: Limit,
+  required: [Text],
+) -> Bool {
+  match limit {
+    :percent_of_each(share)
+      | :percent_of_each_with_ceiling(share, _) => every at, leader in chart.categories {
+        required.has(leader) or falls_short(chart, records, stopped_at(chart, at, required), share)
+      }
+    :count(_) | :percent(_) | :percent_with_ceiling(_, _) => true
+  }
+}
+
+spec fn stopped_at(chart: Chart<Text, Int>, at: Int, required: [Text]) -> [Text] {
+  require 0 <= at <= chart.categories.size
+
+  chart.categories[..at] + chart.categories[at..].filter(category => required.has(category))
+}
+
+spec fn falls_short(
+  chart: Chart<Text, Int>,
+  records: [Record],
+  shown: [Text],
+  share: Percent,
+) -> Bool {
+  everything: Percent = 100
+  shown.is_empty() or any line in chart.series {
+    sizes(records, shown, line.name) * everything.units < line.size * share.units
+  }
+}
+
+// The harm to rule out: a caller writes "shows 83% of NZ", and the records say otherwise.
+spec fn has_true_sizes(chart: Chart<Text, Int>, records: [Record]) -> Bool {
+  every line in chart.series {
+    line.shown_size == sizes(records, chart.categories, line.name)
+      and line.size == sizes(records, chart.categories + chart.folded, line.name)
+  }
+}
+
 pub fn summarize_any(
   records: [Record],
   limit: Limit,
@@ -95,6 +155,8 @@ pub fn summarize_any(
   claim hides_no_leader(result, records, rank_by, required)
   claim is_full(result, records, limit)
   claim if required.is_empty() { is_uncrowded(result, limit) }
+  claim is_lean(result, records, limit, required)
+  claim has_true_sizes(result, records)
 
   chart = leaders.summarize(
     records,
@@ -108,6 +170,7 @@ pub fn summarize_any(
 
   proof ranking_does_no_harm(chart, records, rank_by, required)
   proof limit_does_no_harm(chart, records, limit, required)
+  proof sizes_do_no_harm(chart, records, limit, required)
   chart
 }
 
@@ -124,6 +187,8 @@ pub fn expand_any(
     hides_no_leader(chart, records, rank_by, [])
       and is_full(chart, records, limit)
       and is_uncrowded(chart, limit)
+      and is_lean(chart, records, limit, [])
+      and has_true_sizes(chart, records)
   }
 
   claim if result is some(chart) {
@@ -170,6 +235,7 @@ pub fn expand_any(
 
   proof ranking_does_no_harm(chart, records, rank_by, [])
   proof limit_does_no_harm(chart, records, limit, [])
+  proof sizes_do_no_harm(chart, records, limit, [])
   chart
 }
 
@@ -178,6 +244,7 @@ spec fn is_scored_by(chart: Chart<Text, Int>, records: [Record]) -> Bool {
   names = chart.series.map(line => line.name)
   every c in chart.categories + chart.folded {
     chart.total_of(c) == total(records, c)
+      and every s: Int { chart.amount_of(c, s) == cell(records, c, s) }
       and every s in names { cell(records, c, s) <= chart.best_showing_of(c) }
       and (names.is_empty() or any s in names { cell(records, c, s) == chart.best_showing_of(c) })
   }
@@ -201,6 +268,35 @@ proof fn ranking_does_no_harm(
       }
     }
   }
+
+  prove every shown in chart.categories {
+    every hidden in chart.folded {
+      if rank_by == :best_share and not required.has(shown) {
+        has_no_better_share(chart, records, hidden, shown)
+      }
+    }
+  } by {
+    shares_by_records(chart, records, hidden, shown)
+  }
+}
+
+proof fn shares_by_records(chart: Chart<Text, Int>, records: [Record], hidden: Text, shown: Text) {
+  claim if is_scored_by(chart, records)
+      and chart.folded.has(hidden)
+      and chart.categories.has(shown)
+      and not chart.has_better_share(hidden, shown) {
+    has_no_better_share(chart, records, hidden, shown)
+  }
+
+  if is_scored_by(chart, records) and chart.folded.has(hidden) and chart.categories.has(shown) {
+    prove every s: Int {
+      magnitude(chart.amount_of(hidden, s)) == size(records, hidden, s)
+    }
+
+    prove every s: Int {
+      magnitude(chart.amount_of(shown, s)) == size(records, shown, s)
+    }
+  }
 }
 
 proof fn limit_does_no_harm(
@@ -219,4 +315,53 @@ proof fn limit_does_no_harm(
 
   // With none required, the chart would have fallen short without its last category.
   if required.is_empty() and chart.categories.last() is some(last) { prove not required.has(last) }
+}
+
+proof fn sizes_do_no_harm(
+  chart: Chart<Text, Int>,
+  records: [Record],
+  limit: Limit,
+  required: [Text],
+) {
+  require is_scored_by(chart, records) and chart.fits_limit(limit, required)
+  claim has_true_sizes(chart, records)
+  claim is_lean(chart, records, limit, required)
+
+  prove every line in chart.series {
+    line.shown_size == sizes(records, chart.categories, line.name)
+      and line.size == sizes(records, chart.categories + chart.folded, line.name)
+  } by {
+    sizes_by_records(chart, records, chart.categories, line.name)
+    sizes_by_records(chart, records, chart.categories + chart.folded, line.name)
+  }
+
+  prove every at in 0..chart.categories.size {
+    every line in chart.series {
+      chart.size_of(stopped_at(chart, at, required), line.name)
+        == sizes(records, stopped_at(chart, at, required), line.name)
+    }
+  } by {
+    sizes_by_records(chart, records, stopped_at(chart, at, required), line.name)
+  }
+
+  if limit is :percent_of_each(share) | :percent_of_each_with_ceiling(share, _) {
+    prove every at, leader in chart.categories {
+      required.has(leader)
+        or stopped_at(chart, at, required).is_empty()
+        or not chart.covers_each(stopped_at(chart, at, required), share)
+    }
+  }
+}
+
+proof fn sizes_by_records(
+  chart: Chart<Text, Int>,
+  records: [Record],
+  categories: [Text],
+  series: Int,
+) {
+  require is_scored_by(chart, records)
+  require every c in categories { (chart.categories + chart.folded).has(c) }
+  claim chart.size_of(categories, series) == sizes(records, categories, series)
+
+  prove every c in categories { chart.amount_of(c, series) == cell(records, c, series) }
 }

@@ -34,6 +34,8 @@ pub spec fn is_score_of<C: Key + Copy + Owned, S: Key + Copy + Owned>(
   category: read C,
   rank_by: Ranking,
 ) -> Bool {
+  opaque
+
   match rank_by {
     :total => score.numerator == tally.category_total(category) and score.denominator == 1
     :best_showing => score.numerator == tally.best_showing(category) and score.denominator == 1
@@ -51,10 +53,10 @@ pub spec fn may_precede<C: Key + Copy + Owned, S: Key + Copy + Owned>(
 ) -> Bool {
   opaque
 
-  if outscores(tally, first, second, rank_by) {
-    true
-  } else if outscores(tally, second, first, rank_by) {
+  if outscores(tally, second, first, rank_by) {
     false
+  } else if outscores(tally, first, second, rank_by) {
+    true
   } else if tally.category_total(first) != tally.category_total(second) {
     tally.category_total(first) > tally.category_total(second)
   } else {
@@ -86,11 +88,32 @@ pub fn rank<C: Key + Copy + Owned, S: Key + Copy + Owned>(
   }
 
   var candidates = candidates_of(tally, rank_by, required)
+  proof is_an_order(candidates)
   candidates.sort_with(goes_before)
+  prove every i in 0..candidates.size {
+    every j in 0..i { not is_ahead(candidates[i], candidates[j]) }
+  }
+
+  prove every each in candidates {
+    each.arrival == tally.arrival(each.category)
+      and each.total == tally.category_total(each.category)
+      and is_score_of(each.score, tally, each.category, rank_by)
+  }
+
+  prove every i in 0..candidates.size {
+    every j in 0..i {
+      may_precede(tally, candidates[j].category, candidates[i].category, rank_by)
+    }
+  } by {
+    order_follows_ranking(tally, candidates[j], candidates[i], rank_by)
+  }
+
   candidates
 }
 
-fn goes_before<C>(first: Candidate<C>, second: Candidate<C>) -> Bool {
+fn goes_before<C: Copy + Owned>(first: Candidate<C>, second: Candidate<C>) -> Bool {
+  claim result == is_ahead(first, second)
+
   order = first.score.compare(second.score)
   if order != 0 { return order > 0 }
   if first.total != second.total {
@@ -98,6 +121,15 @@ fn goes_before<C>(first: Candidate<C>, second: Candidate<C>) -> Bool {
   } else {
     first.arrival < second.arrival
   }
+}
+
+spec fn is_ahead<C: Copy + Owned>(first: Candidate<C>, second: Candidate<C>) -> Bool {
+  opaque
+
+  is_larger(first.score, second.score)
+    or (not is_larger(second.score, first.score)
+      and (first.total > second.total
+        or (first.total == second.total and first.arrival < second.arrival)))
 }
 
 // Scores each category.
@@ -124,6 +156,46 @@ fn candidates_of<C: Key + Copy + Owned, S: Key + Copy + Owned>(
 
     prove total == tally.category_total(category)
     proof tally.row_has_best_showing(category, row)
+    prove every s: S { tally.amount(category, s) == row.amount(s) }
+    prove if rank_by == :best_share { tally.is_best_share(category, score) }
+    prove is_score_of(score, tally, category, rank_by)
     Candidate { category, score, total, arrival: row.arrival, is_required: required.has(category) }
   })
+}
+
+// A sort only works if its comparison is consistent.
+proof fn is_an_order<C: Key + Copy + Owned>(candidates: [Candidate<C>]) {
+  claim is_strict_weak_order(candidates, (a, b) => is_ahead(a, b))
+
+  prove every a in candidates {
+    every b in candidates {
+      every c in candidates { not is_ahead(a, c) or is_ahead(a, b) or is_ahead(b, c) }
+    }
+  } by {
+    fraction.chain(
+      a.score.numerator, a.score.denominator, b.score.numerator, b.score.denominator,
+      c.score.numerator, c.score.denominator,
+    )
+  }
+}
+
+// The comparison that the sort uses agrees with the ranking.
+proof fn order_follows_ranking<C: Key + Copy + Owned, S: Key + Copy + Owned>(
+  tally: Tally<C, S>,
+  first: Candidate<C>,
+  second: Candidate<C>,
+  rank_by: Ranking,
+) {
+  require is_score_of(first.score, tally, first.category, rank_by)
+    and is_score_of(second.score, tally, second.category, rank_by)
+  require first.total == tally.category_total(first.category)
+    and first.arrival == tally.arrival(first.category)
+  require second.total == tally.category_total(second.category)
+    and second.arrival == tally.arrival(second.category)
+  claim may_precede(tally, first.category, second.category, rank_by) == not is_ahead(second, first)
+
+  if rank_by == :best_share {
+    tally.best_shares_decide(first.category, first.score, second.category, second.score)
+    tally.best_shares_decide(second.category, second.score, first.category, first.score)
+  }
 }

@@ -1,6 +1,6 @@
 // Keeps track of the series that the shown categories don't yet cover far enough.
 
-import ./tally { Tally }
+import ./tally { Tally, magnitude }
 
 // A covered series has no entry, so a step costs only as much as its category's own amounts,
 // however many series there are.
@@ -8,6 +8,7 @@ pub type Shortfall<S: Key + Copy + Owned> {
   // How much more of each series' size has to be shown, in ten-thousandths.
   lacking: Map<S, i128>,
 }
+  claim every _, left in @lacking { left > 0 }
 
 // For claims: what a series lacks, in ten-thousandths.
 pub spec fn Shortfall.of(self, series: read S) -> Int { @lacking.get(series) else 0 }
@@ -17,15 +18,27 @@ pub fn shortfall_of<C: Key + Copy + Owned, S: Key + Copy + Owned>(
   tally: Tally<C, S>,
   share: Int,
 ) -> Shortfall<S> {
+  claim every s: S { result.of(s) == max(tally.series_size(s) * share, 0) }
+
   var lacking = Map<S, i128>()
   for series, totals in tally.totals {
+    invariant every _, left in lacking { left > 0 }
+    invariant every s: S {
+      (lacking.get(s) else 0) == if _rest.has(s) { 0 } else { max(tally.series_size(s) * share, 0) }
+    }
+
     if totals.size * share > 0 { lacking[series] = totals.size * share }
   }
 
   Shortfall { lacking }
 }
 
-pub fn Shortfall.is_empty(self) -> Bool { @lacking.is_empty() }
+pub fn Shortfall.is_empty(self) -> Bool {
+  claim result == every s: S { @of(s) == 0 }
+
+  prove @lacking.is_empty() or @of(@lacking.key_at(0)) > 0
+  @lacking.is_empty()
+}
 
 // Counts a category's sizes as shown.
 pub fn Shortfall.show<S: Key + Copy + Owned, C: Key + Copy + Owned>(
@@ -33,9 +46,23 @@ pub fn Shortfall.show<S: Key + Copy + Owned, C: Key + Copy + Owned>(
   tally: Tally<C, S>,
   category: read C,
 ) {
+  claim every s: S {
+    @of(s) == max((old self).of(s) - magnitude(tally.amount(category, s)) * 10_000, 0)
+  }
+
   if @lacking.is_empty() { return }
   row = tally.rows.get(category) else return
   for series, amount in row.amounts {
+    invariant every _, left in @lacking { left > 0 }
+    invariant every s: S {
+      (@lacking.get(s) else 0)
+        == if _rest.has(s) {
+          (old self).of(s)
+        } else {
+          max((old self).of(s) - magnitude(row.amount(s)) * 10_000, 0)
+        }
+    }
+
     before = @lacking.get(series) else continue
     left = before - amount.abs() * 10_000
     if left > 0 { @lacking[series] = left } else { @lacking.swap_remove(series) }

@@ -85,11 +85,45 @@ pub spec fn Tally.best_showing(self, category: read C) -> Int {
 // A row's largest share of any one series. A series of size zero has only zeros, and so is never
 // divided by.
 pub fn Tally.best_share(self, row: Row<S>) -> Fraction {
+  claim result.numerator >= 0
+  claim every s: S {
+    magnitude(row.amount(s)) * result.denominator <= result.numerator * @divisor(s)
+  }
+
+  claim result.numerator == 0 or any s in row.amounts.keys() {
+    result.numerator == magnitude(row.amount(s)) and result.denominator == @divisor(s)
+  }
+
   var best = Fraction { numerator: 0 }
   for series, amount in row.amounts {
+    invariant best.numerator >= 0
+    invariant every s: S {
+      _rest.has(s) or magnitude(row.amount(s)) * best.denominator <= best.numerator * @divisor(s)
+    }
+
+    invariant best.numerator == 0 or any s in row.amounts.keys() {
+      best.numerator == magnitude(row.amount(s)) and best.denominator == @divisor(s)
+    }
+
     if amount == 0 { continue }
     share = Fraction { numerator: amount.abs(), denominator: @series_size(series) }
-    if share.compare(best) > 0 { best = share }
+    if share.compare(best) > 0 {
+      prove every s: S {
+        _rest.has(s)
+          or magnitude(row.amount(s)) * share.denominator <= share.numerator * @divisor(s)
+      } by {
+        fraction.chain(
+          magnitude(row.amount(s)),
+          @divisor(s),
+          best.numerator,
+          best.denominator,
+          share.numerator,
+          share.denominator,
+        )
+      }
+
+      best = share
+    }
   }
 
   best
@@ -110,9 +144,10 @@ pub spec fn Tally.has_better_share(self, category: read C, other: read C) -> Boo
 
 // For claims: whether a fraction is a category's largest share, or is zero if it has none.
 pub spec fn Tally.is_best_share(self, category: read C, best: Fraction) -> Bool {
-  (every s in @totals.keys() {
-    magnitude(@amount(category, s)) * best.denominator <= best.numerator * @divisor(s)
-  })
+  best.numerator >= 0
+    and (every s in @totals.keys() {
+      magnitude(@amount(category, s)) * best.denominator <= best.numerator * @divisor(s)
+    })
     and (best.numerator == 0 or any s in @totals.keys() {
       best.numerator == magnitude(@amount(category, s)) and best.denominator == @divisor(s)
     })
@@ -256,12 +291,27 @@ proof fn Tally.totals_by_category(self, categories: [C], series: S) {
   prove @rows.keys().map(c => @amount(c, series)) == @rows.values().map(row => row.amount(series))
 }
 
+// So can its size.
+pub proof fn Tally.sizes_by_category(self, categories: [C], series: S) {
+  require is_permutation(categories, @rows.keys())
+  claim @series_size(series) == @size_of(categories, series)
+
+  prove @rows.keys().map(c => magnitude(@amount(c, series)))
+    == @rows.values().map(row => magnitude(row.amount(series)))
+}
+
 // A row's own amounts and the number of series are enough to find its best showing.
 pub proof fn Tally.row_has_best_showing(self, category: C, row: Row<S>) {
   require @rows.get(category) is some(own) and identical(own, row)
   claim row.best_showing(@totals.size) == @best_showing(category)
 
   pigeonhole(row.amounts.keys(), s => s, @totals.keys())
+
+  prove if every s in @totals.keys() { row.amounts.has(s) } {
+    @totals.size <= row.amounts.size
+  } by {
+    pigeonhole(@totals.keys(), s => s, row.amounts.keys())
+  }
 
   prove (row.amounts.size < @totals.size) == any s in @totals.keys() { not row.amounts.has(s) }
   prove every s: S { @amount(category, s) == row.amount(s) }
@@ -298,4 +348,43 @@ proof fn same_members<T: Key>(a: [T], b: [T]) {
   require every x in a { b.has(x) }
   require every x in b { a.has(x) }
   claim is_permutation(a, b)
+}
+
+// Comparing two categories' best shares is the same as comparing all of their shares.
+pub proof fn Tally.best_shares_decide(self, first: C, a: Fraction, second: C, b: Fraction) {
+  require @is_best_share(first, a) and @is_best_share(second, b)
+  claim @has_better_share(first, second) == fraction.is_larger(a, b)
+
+  if fraction.is_larger(a, b) {
+    prove a.numerator > 0
+    prove every t in @totals.keys() {
+      magnitude(@amount(second, t)) * a.denominator < a.numerator * @divisor(t)
+    } by {
+      fraction.chain(
+        magnitude(@amount(second, t)),
+        @divisor(t),
+        b.numerator,
+        b.denominator,
+        a.numerator,
+        a.denominator,
+      )
+    }
+  } else {
+    prove every s in @totals.keys() {
+      magnitude(@amount(first, s)) * b.denominator <= b.numerator * @divisor(s)
+    } by {
+      fraction.chain(
+        magnitude(@amount(first, s)),
+        @divisor(s),
+        a.numerator,
+        a.denominator,
+        b.numerator,
+        b.denominator,
+      )
+    }
+
+    if b.numerator == 0 {
+      prove every s in @totals.keys() { magnitude(@amount(first, s)) == 0 }
+    }
+  }
 }
