@@ -52,6 +52,8 @@ fn wide_product(a: Term, b: Term) -> (i128, i128) {
 
   (a_high, a_low) = halves(a)
   (b_high, b_low) = halves(b)
+
+  // The product is in three columns, each of which then carries into the next.
   prove a * b == (a_high * b_high * base + a_high * b_low + a_low * b_high) * base + a_low * b_low
 
   low = a_low * b_low
@@ -61,10 +63,8 @@ fn wide_product(a: Term, b: Term) -> (i128, i128) {
 
 fn halves(number: Term) -> (Half, Half) { (number.floor_div(base), number.floor_mod(base)) }
 
-// If a/b <= c/d <= e/f, then a/b <= e/f, and it's less if either step is.
+// If a/b <= c/d <= e/f, then a/b <= e/f.
 pub proof fn chain(a: Int, b: Int, c: Int, d: Int, e: Int, f: Int) {
   require b >= 1, d >= 1, f >= 1
   claim if a * d <= c * b and c * f <= e * d { a * f <= e * b }
-  claim if a * d < c * b and c * f <= e * d { a * f < e * b }
-  claim if a * d <= c * b and c * f < e * d { a * f < e * b }
 }

@@ -331,7 +331,6 @@ proof fn sizes_do_no_harm(
     line.shown_size == sizes(records, chart.categories, line.name)
       and line.size == sizes(records, chart.categories + chart.folded, line.name)
   } by {
-    sizes_by_records(chart, records, chart.categories, line.name)
     sizes_by_records(chart, records, chart.categories + chart.folded, line.name)
   }
 

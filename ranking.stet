@@ -94,12 +94,6 @@ pub fn rank<C: Key + Copy + Owned, S: Key + Copy + Owned>(
     every j in 0..i { not is_ahead(candidates[i], candidates[j]) }
   }
 
-  prove every each in candidates {
-    each.arrival == tally.arrival(each.category)
-      and each.total == tally.category_total(each.category)
-      and is_score_of(each.score, tally, each.category, rank_by)
-  }
-
   prove every i in 0..candidates.size {
     every j in 0..i {
       may_precede(tally, candidates[j].category, candidates[i].category, rank_by)
@@ -166,17 +160,6 @@ fn candidates_of<C: Key + Copy + Owned, S: Key + Copy + Owned>(
 // A sort only works if its comparison is consistent.
 proof fn is_an_order<C: Key + Copy + Owned>(candidates: [Candidate<C>]) {
   claim is_strict_weak_order(candidates, (a, b) => is_ahead(a, b))
-
-  prove every a in candidates {
-    every b in candidates {
-      every c in candidates { not is_ahead(a, c) or is_ahead(a, b) or is_ahead(b, c) }
-    }
-  } by {
-    fraction.chain(
-      a.score.numerator, a.score.denominator, b.score.numerator, b.score.denominator,
-      c.score.numerator, c.score.denominator,
-    )
-  }
 }
 
 // The comparison that the sort uses agrees with the ranking.
@@ -196,6 +179,5 @@ proof fn order_follows_ranking<C: Key + Copy + Owned, S: Key + Copy + Owned>(
 
   if rank_by == :best_share {
     tally.best_shares_decide(first.category, first.score, second.category, second.score)
-    tally.best_shares_decide(second.category, second.score, first.category, first.score)
   }
 }

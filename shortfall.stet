@@ -36,7 +36,6 @@ pub fn shortfall_of<C: Key + Copy + Owned, S: Key + Copy + Owned>(
 pub fn Shortfall.is_empty(self) -> Bool {
   claim result == every s: S { @of(s) == 0 }
 
-  prove @lacking.is_empty() or @of(@lacking.key_at(0)) > 0
   @lacking.is_empty()
 }
 

@@ -354,37 +354,4 @@ proof fn same_members<T: Key>(a: [T], b: [T]) {
 pub proof fn Tally.best_shares_decide(self, first: C, a: Fraction, second: C, b: Fraction) {
   require @is_best_share(first, a) and @is_best_share(second, b)
   claim @has_better_share(first, second) == fraction.is_larger(a, b)
-
-  if fraction.is_larger(a, b) {
-    prove a.numerator > 0
-    prove every t in @totals.keys() {
-      magnitude(@amount(second, t)) * a.denominator < a.numerator * @divisor(t)
-    } by {
-      fraction.chain(
-        magnitude(@amount(second, t)),
-        @divisor(t),
-        b.numerator,
-        b.denominator,
-        a.numerator,
-        a.denominator,
-      )
-    }
-  } else {
-    prove every s in @totals.keys() {
-      magnitude(@amount(first, s)) * b.denominator <= b.numerator * @divisor(s)
-    } by {
-      fraction.chain(
-        magnitude(@amount(first, s)),
-        @divisor(s),
-        a.numerator,
-        a.denominator,
-        b.numerator,
-        b.denominator,
-      )
-    }
-
-    if b.numerator == 0 {
-      prove every s in @totals.keys() { magnitude(@amount(first, s)) == 0 }
-    }
-  }
 }
