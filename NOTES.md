@@ -1,7 +1,7 @@
 # Notes
 
 ## Open questions about the spec
-None.
+- **Should a share of each series refuse a chart that's too large to hold?** It doesn't, since that would be a limit that nobody asked for. A chart has an amount for each shown category in each series, so 100,000 of each need a ceiling, as README.md says. The share of all the series together has the same cost. The alternative is to stop listing the zeros in `amounts`, which would change every caller.
 
 ## Rules that must always hold
 1. Each series keeps its exact total: what's shown and the remainder add up to its records.
@@ -19,10 +19,3 @@ These hold for every ranking, limit and ceiling, and in opened remainders too.
 - A required category with no records loses ties to those that have some. Among themselves, such categories keep the order they were given in.
 - The limit is kept even if that leaves just one category in the remainder.
 - 100% of all the series together still folds trailing categories whose totals are zero or negative. 100% of each series only folds those whose size is zero in every series.
-- In an opened remainder, sizes and shares are worked out afresh from just the folded categories, so their order may differ from the one in which they were listed as folded.
-- A category's size in a series is its summed amount there, without the sign. A series' size is the sum of those, shown or folded. A category's share of a series is its size over the series' size, or zero if that's zero.
-- By best share, categories rank by their largest share of any one series, compared exactly. A tie goes to the higher total, with its sign, and then to the one seen first.
-- A share of each series shows the required categories, and then leaders with none skipped, until the shown sizes reach that share of every series' size. It shows at least one category, and a series of size zero counts as covered.
-- Either share may have a ceiling, from 1 up. Leaders stop at whichever is reached first. Required categories count toward the ceiling, and are all shown even if that goes over it.
-- The ceiling is part of the limit. An opened remainder keeps it, unless another limit is passed.
-- In every chart, each series gives its size and the sum of its shown sizes.

@@ -51,38 +51,88 @@ A category or a series can be any value that could be a Map's key and that you c
 |-|-|
 | `limit: :count(5)` | Five categories, apart from the remainder. The count is at least 1. |
 | `limit: :percent(80)` | The fewest leaders that cover 80% of all the series together, and at least one. The share is above 0 and at most 100, with up to two decimal places. |
+| `limit: :percent_of_each(80)` | The fewest leaders that cover 80% of every series' size, and at least one. It's best paired with `:best_share`, since no leader is skipped, and by total it may take many categories to reach a small series' favorite. |
+| `limit: :percent_with_ceiling(80, at_most: 8)`, `limit: :percent_of_each_with_ceiling(80, at_most: 8)` | Either share, but leaders also stop at eight categories if that comes first. The ceiling is at least 1. |
 | `rank_by: :total` | Leaders by their sum over all the series. This is the default. |
 | `rank_by: :best_showing` | Leaders by their largest amount in any one series, and then by their total. |
-| `required: ["juice"]` | These are always shown, with zeros if they have no records. They count toward the limit, and are all shown even if that goes over it. |
+| `rank_by: :best_share` | Leaders by their largest share of any one series, and then by their total, with its sign. Shares are compared exactly. |
+| `required: ["juice"]` | These are always shown, with zeros if they have no records. They count toward the limit and its ceiling, and are all shown even if that goes over it. |
 
-Categories are listed in rank order, whether they're required or not. A tie goes to the one that comes first in the records. Amounts may be negative, and then rank below zero. A category whose total is negative is left out when a share is worked out.
+Categories are listed in rank order, whether they're required or not. A tie goes to the one that comes first in the records. Amounts may be negative, and by total or best showing they then rank below zero. A category whose total is negative is left out when a share of all the series together is worked out.
 
 To check a limit that a user typed, call `leaders.Count.of(n)` or `leaders.Percent.of(try leaders.Hundredths.read(text))`. Each is none if it's out of range, and a share is also none if it needs more than two decimal places.
+
+## Series of different scales or signs
+
+By total, a large series decides the whole chart, and a series of costs shows its smallest items. `:best_share` and `:percent_of_each` go by sizes instead.
+
+A category's size in a series is its summed amount there, without the sign. A series' size is the sum of its categories' sizes, shown or folded, and a category's share is its part of that. If a series' size is zero, every share of it is zero, and it always counts as covered. Amounts, remainders and totals keep their signs.
+
+```stet
+import charts/leaders
+
+data Entry { item: Text, account: Text, amount: Int }
+
+fn main() {
+  entries = [
+    Entry { item: "tea", account: "US", amount: 9000 },
+    Entry { item: "coffee", account: "US", amount: 1000 },
+    Entry { item: "kiwis", account: "NZ", amount: 50 },
+    Entry { item: "tea", account: "NZ", amount: 10 },
+    Entry { item: "rent", account: "Costs", amount: -700 },
+    Entry { item: "wages", account: "Costs", amount: -300 },
+  ]
+
+  chart = leaders.summarize(
+    entries,
+    category: entry => entry.item,
+    series: entry => entry.account,
+    amount: entry => entry.amount,
+    limit: :percent_of_each_with_ceiling(80, at_most: 3),
+    rank_by: :best_share,
+  )
+
+  Console.print("{chart.categories}")
+  for line in chart.series {
+    percent = if line.size == 0 { 100 } else { line.shown_size * 100 / line.size }
+    Console.print("{line.amounts} shows {percent}% of {line.name}")
+  }
+}
+```
+```text
+["tea", "kiwis", "rent"]
+[9000, 0, 0] shows 90% of US
+[10, 50, 0] shows 100% of NZ
+[0, 0, -700] shows 70% of Costs
+```
+
+The ceiling left the costs short of 80%. Without it, the wages would be shown too.
 
 ## Reading a chart
 
 | Field or call | What it gives |
 |-|-|
 | `categories` | The categories to show. |
-| `series` | Each series, in the order first seen, with its `name`, its `amounts` (one for each of `categories`), its `remainder` and its `total`. |
+| `series` | Each series, in the order first seen, with its `name`, its `amounts` (one for each of `categories`), its `remainder` and its `total`. It also has its `size`, and `shown_size`, which is the sum of its shown sizes. |
 | `folded` | The categories in the remainder, in rank order. |
 | `has_remainder()` | Whether anything was folded. Ask this, since folded amounts can add up to zero. |
-| `expand()` | The remainder as a chart with the same series, or none if nothing was folded. It keeps the limit and the ranking, unless you pass `limit` or `rank_by`. You can pass `required` too, which only applies to categories in the remainder. |
+| `expand()` | The remainder as a chart with the same series, or none if nothing was folded. It keeps the limit and the ranking, unless you pass `limit` or `rank_by`. A ceiling is part of its limit, so it goes if you pass another. Sizes and shares are worked out afresh from just the folded categories, so their order may differ from that of `folded`. You can pass `required` too, which only applies to categories in the remainder. |
 
 The remainder is a field and has no name, so it can't clash with a real category called "Other". Its label is up to you. Sums are `i128`s, which no list of records is long enough to overflow. `Int.of(sum)` or `F64(sum)` converts one.
 
-Two million records in 60 categories take about 0.1 s, and a million in over 400,000 categories about 1 s. A chart holds a number for each shown category in each series. Each `expand` copies the remainder and ranks it again, so opening 40,000 categories ten at a time takes about 10 s, and twice as many take four times as long. To list a long tail, open it once with a large limit.
+Two million records in 60 categories take about 0.1 s, and a million in over 400,000 categories about 1 s, by any ranking and limit. A chart holds a 16-byte number for each shown category in each series. So with very many of both, give a share a ceiling: covering each of 100,000 series could take 100,000 categories, and 160 GB. Each `expand` copies the remainder and ranks it again, so opening 40,000 categories ten at a time takes about 10 s, and twice as many take four times as long. To list a long tail, open it once with a large limit.
 
 ## What's proved
 
 For any records, limit, ranking and required categories:
 - Each series that has a record appears once, in the order first seen. Its total is the sum of its records, and its amounts and remainder add up to that.
 - Each series has one amount for each shown category, and that's the sum of the matching records, or zero. Its remainder is the sum over the folded categories.
+- Each series' `size` and `shown_size` are those of your records.
 - Every category that has a record or is required is either shown or folded, just once, and there are no others. A required one is shown. `has_remainder` says whether any was folded.
-- You get the leaders, by the ranking that you asked for. No folded category ranks above a shown one, unless you required that one, and both lists are in rank order. The totals and best showings that decide this are those of your records, and a tie goes to the category that was seen first.
-- You get as many as your limit asks for. The shown categories reach the count or the share, unless nothing is folded, and they would fall short without the last one that you didn't require.
+- You get the leaders, by the ranking that you asked for. No folded category ranks above a shown one, unless you required that one, and both lists are in rank order. The totals, best showings and exact shares that decide this are those of your records, and a tie goes to the category that was seen first.
+- You get as many as your limit asks for. The shown categories reach the count, the share or the ceiling, unless nothing is folded, and they would fall short of it without the last one that you didn't require. For a share of each series, reaching it means that every series is covered that far. Only required categories take a chart over its count or its ceiling.
 - Opening a remainder gives just the folded categories with the amounts that were folded, and each series' total is its remainder. It always shows at least one, so the remainders come to an end.
-- An opened remainder shows its own leaders in the same way, at any depth, by the limit and ranking that you pass or that it keeps.
+- An opened remainder shows its own leaders in the same way, at any depth, by the limit and ranking that you pass or that it keeps. Its sizes and shares are those of just the folded categories.
 
 The claims are on `Chart`, `summarize` and `expand` in leaders.stet. proved.stet also says the main rules from a reader's side, straight from the records.
 
@@ -93,3 +143,4 @@ Only tested:
 - That the default ranking is `:total`, and that a count or a share outside its range is refused.
 - That a category or a series can be of another type, which a few examples try.
 - That calls return without a panic. Every level of a chart is compared with a plain model for up to 100 Int categories in 40 series. test/large.stet checks the leaders and every amount of a chart and its first remainder, for up to two million records, 400,000 categories or 100,000 series.
+- That the examples above print what's shown, which test/readme.sh checks.

@@ -1,4 +1,4 @@
-// Fractions that are compared exactly, however large their terms are.
+// Fractions that are compared exactly, even where cross multiplying would overflow.
 
 // A product is worked out from the halves of its terms, in this base.
 const base: i128 = 1 << 60
