@@ -1,16 +1,18 @@
 # Notes
 
 ## Open questions about the spec
-- **Should a share of each series refuse a chart that's too large to hold?** It doesn't, since that would be a limit that nobody asked for. A chart has an amount for each shown category in each series, so 100,000 of each need a ceiling, as README.md says. The share of all the series together has the same cost. The alternative is to stop listing the zeros in `amounts`, which would change every caller.
+- **What should a table call the remainder when a shown category has the same label?** The ticket would give two labels "Other", which breaks rule 3. So in just that case the remainder becomes "Other (remainder)", whether the label was the default or the caller's. The alternative is to fail, but the table has to work on any chart.
+- **Should a folded category called "Other" change the remainder's label too?** It doesn't, since it isn't in the table, and is part of that remainder. Finding it would mean labeling every folded category.
 
 ## Rules that must always hold
 1. Each series keeps its exact total: what's shown and the remainder add up to its records.
 2. Every series has the same categories in the same order, each with its own amount, or zero.
-3. The remainder is never confused with a real category, even one that's called "Other".
+3. The remainder is never confused with a real category, even one that's called "Other". In a table, it never has a shown category's label.
 4. A category that I require is never folded.
 5. I get the leaders: as many as my limit asks for, and none passed over for a smaller one that I didn't require.
 6. Opening the remainder shows what was folded into it, with nothing lost or counted twice.
 7. When I ask for a share of each series, every series is covered that far unless my ceiling was reached, with no more leaders than that takes. The sizes that it reports are those of my records.
+8. In a table, every series has just one number for each label, and its numbers add up to its total.
 
 These hold for every ranking, limit and ceiling, and in opened remainders too.
 
@@ -19,3 +21,5 @@ These hold for every ranking, limit and ceiling, and in opened remainders too.
 - A required category with no records loses ties to those that have some. Among themselves, such categories keep the order they were given in.
 - The limit is kept even if that leaves just one category in the remainder.
 - 100% of all the series together still folds trailing categories whose totals are zero or negative. 100% of each series only folds those whose size is zero in every series.
+- No chart is refused for being too large.
+- A table compares labels exactly, so a category "other" leaves the remainder as "Other". Two categories that are given the same label both keep it, each with its own numbers.
