@@ -43,6 +43,16 @@ pub data Series<S> {
   shown_size: i128,
 }
 
+// A chart as drawing libraries and spreadsheets take it.
+pub data Table<S> {
+  // The shown categories' labels, and then the remainder's if anything was folded.
+  labels: List<Text>,
+  series: List<TableSeries<S>>,
+}
+
+// One series of a table. It has one number for each label, and they add up to its total.
+pub data TableSeries<S> { name: S, numbers: List<i128> }
+
 pub type Chart<C: Key + Copy + Owned, S: Key + Copy + Owned> {
   // The categories to show, the leader first. The remainder is never among them.
   pub readonly categories: List<C>,
@@ -426,6 +436,25 @@ pub fn Chart.expand(
 
   if not @has_remainder() { return none }
   chart_of(copy @rest, limit else @limit, rank_by else @rank_by, required)
+}
+
+// Gives the chart as a table, in the same order, with the remainder last if anything was folded.
+// `label` is called once for each shown category, and a failure in it is passed on.
+pub fn Chart.to_table<C: Key + Copy + Owned, S: Key + Copy + Owned, E>(
+  self,
+  label: fn(C) -> Text fails E,
+  remainder_label: Str = "Other",
+) -> Table<S> fails E {
+  var labels = List<Text>()
+  for category in @categories { labels.push(label(category)) }
+  if @has_remainder() { labels.push(remainder_label) }
+
+  series = @series.map(line => TableSeries {
+    name: line.name,
+    numbers: if @has_remainder() { line.amounts + [line.remainder] } else { line.amounts },
+  })
+
+  Table { labels, series }
 }
 
 fn chart_of<C: Key + Copy + Owned, S: Key + Copy + Owned>(
