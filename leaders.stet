@@ -440,6 +440,8 @@ pub fn Chart.expand(
 
 // Gives the chart as a table, in the same order, with the remainder last if anything was folded.
 // `label` is called once for each shown category, and a failure in it is passed on.
+//
+// If a shown category has the remainder's label, the remainder's gets " (remainder)" after it.
 pub fn Chart.to_table<C: Key + Copy + Owned, S: Key + Copy + Owned, E>(
   self,
   label: fn(C) -> Text fails E,
@@ -447,7 +449,7 @@ pub fn Chart.to_table<C: Key + Copy + Owned, S: Key + Copy + Owned, E>(
 ) -> Table<S> fails E {
   var labels = List<Text>()
   for category in @categories { labels.push(label(category)) }
-  if @has_remainder() { labels.push(remainder_label) }
+  if @has_remainder() { labels.push(distinct_label(remainder_label, labels)) }
 
   series = @series.map(line => TableSeries {
     name: line.name,
@@ -455,6 +457,13 @@ pub fn Chart.to_table<C: Key + Copy + Owned, S: Key + Copy + Owned, E>(
   })
 
   Table { labels, series }
+}
+
+// In a table, only its label tells the remainder from a real category, so it can't share one.
+fn distinct_label(wanted: Str, taken: [Text]) -> Text {
+  var label: Text = wanted
+  while taken.has(label) { label += " (remainder)" }
+  label
 }
 
 fn chart_of<C: Key + Copy + Owned, S: Key + Copy + Owned>(

@@ -75,6 +75,37 @@ test "a number can be too large for an Int" {
   }
 }
 
+test "the remainder never has the label of a shown category" {
+  sales = [sale("Other", "x", 9), sale("Other (remainder)", "x", 4), sale("c", "x", 1)]
+  expect chart(sales, :count(1)).to_table(product => product)
+    == Table { labels: ["Other", "Other (remainder)"], series: [line("x", [9, 5])] }
+  expect chart(sales, :count(2)).to_table(product => product).labels
+    == ["Other", "Other (remainder)", "Other (remainder) (remainder)"]
+}
+
+test "that goes for the caller's own labels too" {
+  top = chart(shops(), :count(1))
+  expect top.to_table(product => product, "tea").labels == ["tea", "tea (remainder)"]
+  expect top.to_table(_ => "Other").labels == ["Other", "Other (remainder)"]
+}
+
+test "a category called Other changes nothing unless it's shown beside the remainder's label" {
+  sales = [sale("a", "x", 9), sale("Other", "x", 4), sale("c", "x", 1)]
+  expect chart(sales, :count(1)).to_table(product => product).labels == ["a", "Other"]
+  expect chart(sales, :count(3)).to_table(product => product).labels == ["a", "Other", "c"]
+
+  top = chart(sales, :count(2))
+  expect top.to_table(product => product, "Rest").labels == ["a", "Other", "Rest"]
+  expect top.to_table(product => product.lower_ascii()).labels == ["a", "other", "Other"]
+}
+
+test "categories with the same label stay apart" {
+  expect chart(shops(), :count(2)).to_table(_ => "drink") == Table {
+    labels: ["drink", "drink", "Other"],
+    series: [line("North", [25, 0, 20]), line("South", [25, 30, 0])],
+  }
+}
+
 // Notes the call, and fails for one product.
 fn label_unless(edit calls: List<Text>, product: Str, bad: Str) -> Text {
   calls.push(product)
