@@ -1,5 +1,5 @@
 // Runs the package on far more data than a chart would have, and checks which categories it chose,
-// their order and every amount.
+// their order, every amount and the table.
 
 import leaders { Chart, Limit, Percent, Ranking, Series }
 import random
@@ -118,6 +118,21 @@ fn check(chart: Chart<Text, Int>, order: [Row], series_count: Size, limit: Limit
 
     if series.amounts.sum() + series.remainder != totals[name] {
       panic("series {name} doesn't add up")
+    }
+  }
+
+  check_table(chart)
+}
+
+// The chart has been checked, and has a remainder.
+fn check_table(chart: Chart<Text, Int>) {
+  drawn = chart.to_table(category => category)
+  if drawn.labels != chart.categories + ["Other"] { panic("the labels are wrong") }
+  if drawn.series.size != chart.series.size { panic("the table's number of series is wrong") }
+  for at, series in chart.series {
+    line = drawn.series[at]
+    if line.name != series.name or line.numbers != series.amounts + [series.remainder] {
+      panic("series {series.name} is wrong in the table")
     }
   }
 }

@@ -1,7 +1,7 @@
 // A slow, plain version of the package that works straight from the records, to compare it with.
 
 import big { Integer }
-import leaders { Chart, Limit, Percent, Ranking, Series }
+import leaders { Chart, Limit, Percent, Ranking, Series, Table, TableSeries }
 
 pub data Record { product: Int, shop: Int, units: Int }
 pub data Request { limit: Limit, rank_by: Ranking, required: List<Int> }
@@ -89,6 +89,21 @@ fn shown(order: [Row], request: Request) -> List<Row> {
   order.list()
 }
 
+fn table_of(shops: [Int], kept: [Row], folded: [Row]) -> Table<Int> {
+  var columns = kept.map(row => ("#{row.product}", row.cells))
+  if folded.size > 0 {
+    columns.push(("Other", List.filled_by(shops.size, at => folded.sum(row => row.cells[at]))))
+  }
+
+  Table {
+    labels: columns.map(((label, _)) => label),
+    series: List.filled_by(shops.size, at => TableSeries {
+      name: shops[at],
+      numbers: columns.map(((_, cells)) => cells[at]),
+    }),
+  }
+}
+
 // Returns the rows that should be in the remainder, in the order that they were given.
 fn expect_chart(chart: Chart<Int, Int>, shops: [Int], rows: [Row], request: Request) -> List<Row> {
   order = ranked(rows, request.rank_by)
@@ -104,6 +119,8 @@ fn expect_chart(chart: Chart<Int, Int>, shops: [Int], rows: [Row], request: Requ
     size: size_of(rows, at),
     shown_size: size_of(kept, at),
   })
+
+  expect chart.to_table(product => "#{product}") == table_of(shops, kept, folded)
 
   rows.filter(row => not categories.has(row.product))
 }
