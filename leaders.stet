@@ -447,6 +447,36 @@ pub fn Chart.to_table<C: Key + Copy + Owned, S: Key + Copy + Owned, E>(
   label: fn(C) -> Text fails E,
   remainder_label: Str = "Other",
 ) -> Table<S> fails E {
+  spec shown = @categories.size
+
+  // The labels are the shown categories', and then one for the remainder if anything was folded.
+  claim if succeeds {
+    result.labels.size == shown + (if @folded.is_empty() { 0 } else { 1 })
+      and every at, c in @categories { result.labels[at] == label(c) }
+  }
+
+  // The remainder's label is no shown category's. It's the one that was asked for, if that's free.
+  claim if succeeds and not @folded.is_empty() {
+    not result.labels[..shown].has(result.labels[shown])
+      and (result.labels[..shown].has(remainder_label) or result.labels[shown] == remainder_label)
+  }
+
+  // Each series has its amounts, and then its remainder if anything was folded.
+  claim if succeeds {
+    result.series.size == @series.size and every at, line in @series {
+      result.series[at].name == line.name
+        and result.series[at].numbers
+          == if @folded.is_empty() { line.amounts } else { line.amounts + [line.remainder] }
+    }
+  }
+
+  // Every series has just one number for each label, and they add up to its total.
+  claim if succeeds {
+    every at, line in result.series {
+      line.numbers.size == result.labels.size and line.numbers.sum() == @series[at].total
+    }
+  }
+
   var labels = List<Text>()
   for category in @categories { labels.push(label(category)) }
   if @has_remainder() { labels.push(distinct_label(remainder_label, labels)) }
@@ -461,8 +491,15 @@ pub fn Chart.to_table<C: Key + Copy + Owned, S: Key + Copy + Owned, E>(
 
 // In a table, only its label tells the remainder from a real category, so it can't share one.
 fn distinct_label(wanted: Str, taken: [Text]) -> Text {
+  claim terminates
+
   var label: Text = wanted
-  while taken.has(label) { label += " (remainder)" }
+  while taken.has(label) {
+    decreases taken.count(other => other.size >= label.size)
+
+    label += " (remainder)"
+  }
+
   label
 }
 

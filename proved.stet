@@ -1,10 +1,11 @@
 // This file is only here for its proofs. A function that takes closures is proved for those that it
 // is given, so this gives `summarize` some that can return anything, with any other arguments.
 
-import ./leaders { Chart, Limit, Percent, Ranking }
+import ./leaders { Chart, Limit, Percent, Ranking, Table }
 import ./tally { magnitude }
 
 pub data Record { category: Text, series: Int, amount: Int }
+pub data Unlabeled { category: Text }
 
 spec fn total(records: [Record], category: Text) -> Int {
   records.sum(record => if record.category == category { record.amount } else { 0 })
@@ -237,6 +238,39 @@ pub fn expand_any(
   proof limit_does_no_harm(chart, records, limit, [])
   proof sizes_do_no_harm(chart, records, limit, [])
   chart
+}
+
+// Labels any chart, opened or not, with a function that can return anything or fail.
+pub fn to_table_any(
+  chart: Chart<Text, Int>,
+  labels: Map<Text, Text>,
+  remainder_label: Str,
+) -> Table<Int> fails Unlabeled {
+  claim fails == chart.categories.any(category => not labels.has(category))
+
+  // The harm to rule out: a reader takes the remainder for a real category.
+  claim if succeeds and chart.has_remainder() {
+    every category in chart.categories { result.labels.last() != labels.get(category) }
+  }
+
+  chart.to_table(category => labels.get(category) else fail Unlabeled { category }, remainder_label)
+}
+
+// Goes all the way from the records to a table.
+pub fn table_of_records(
+  records: [Record],
+  limit: Limit,
+  rank_by: Ranking,
+  required: [Text],
+) -> Table<Int> {
+  // The harm to rule out: a number is drawn with no label, or a spreadsheet's sum is wrong.
+  claim every line in result.series {
+    line.numbers.size == result.labels.size
+      and line.numbers.sum()
+        == records.filter(record => record.series == line.name).sum(record => record.amount)
+  }
+
+  summarize_any(records, limit, rank_by, required).to_table(category => category)
 }
 
 // Whether the numbers that a chart's categories are ranked by are those of the records.
