@@ -43,6 +43,47 @@ The remainder holds ["cocoa", "juice"]
 
 demo/main.stet is a longer program, which prints a table and opens every remainder.
 
+## A table to draw
+
+`to_table` gives what drawing libraries and spreadsheets take: a list of labels and, for each series, a list of numbers of the same length.
+
+```stet
+import charts/leaders
+
+data Order { year: Int, region: Text, units: Int }
+
+fn main() {
+  orders = [
+    Order { year: 2025, region: "north", units: 7 },
+    Order { year: 2026, region: "north", units: 5 },
+    Order { year: 2027, region: "north", units: 1 },
+    Order { year: 2025, region: "south", units: 4 },
+    Order { year: 2024, region: "south", units: -2 },
+  ]
+
+  chart = leaders.summarize(
+    orders,
+    category: order => order.year,
+    series: order => order.region,
+    amount: order => order.units,
+    limit: :count(2),
+  )
+
+  sheet = chart.to_table(year => "FY{year}", remainder_label: "Other years")
+  Console.print("{sheet.labels}")
+  for region in sheet.series { Console.print("{region.name}: {region.numbers}") }
+}
+```
+```text
+["FY2025", "FY2026", "Other years"]
+north: [7, 5, 1]
+south: [4, 0, -2]
+```
+
+Your function is called once for each shown category. If it fails, `to_table` fails in the same way. The remainder comes last, and is there whenever anything was folded, even if it comes to zero. The numbers are exact `i128`s. An opened remainder gives its table in the same way.
+
+The remainder's label is "Other" unless you pass `remainder_label`. If a shown category has that very label, " (remainder)" is added to the remainder's until it differs from them all. So a real category "Other" is drawn beside "Other (remainder)".
+
 ## Choosing the categories
 
 A category or a series can be any value that could be a Map's key and that you could copy and keep, such as a Text, a number, a tuple or your own variant. For a single series, pass `series: _ => ()`. Each of your functions is called once for each record. If one fails, `summarize` fails in the same way.
@@ -116,11 +157,12 @@ The ceiling left the costs short of 80%. Without it, the wages would be shown to
 | `series` | Each series, in the order first seen, with its `name`, its `amounts` (one for each of `categories`), its `remainder` and its `total`. It also has its `size`, and `shown_size`, which is the sum of its shown sizes. |
 | `folded` | The categories in the remainder, in rank order. |
 | `has_remainder()` | Whether anything was folded. Ask this, since folded amounts can add up to zero. |
+| `to_table(label)` | A `Table` with `labels` and `series`. Each of those series has its `name` and its `numbers`. The chart isn't changed. |
 | `expand()` | The remainder as a chart with the same series, or none if nothing was folded. It keeps the limit and the ranking, unless you pass `limit` or `rank_by`. A ceiling is part of its limit, so it goes if you pass another. Sizes and shares are worked out afresh from just the folded categories, so their order may differ from that of `folded`. You can pass `required` too, which only applies to categories in the remainder. |
 
-The remainder is a field and has no name, so it can't clash with a real category called "Other". Its label is up to you. Sums are `i128`s, which no list of records is long enough to overflow. `Int.of(sum)` or `F64(sum)` converts one.
+In a chart, the remainder is a field and has no name, so it can't clash with a real category called "Other". Sums are `i128`s, which no list of records is long enough to overflow. `Int.of(sum)` or `F64(sum)` converts one.
 
-Two million records in 60 categories take about 0.1 s, and a million in over 400,000 categories about 1 s, by any ranking and limit. A chart holds a 16-byte number for each shown category in each series. So with very many of both, give a share a ceiling: covering each of 100,000 series could take 100,000 categories, and 160 GB. Each `expand` copies the remainder and ranks it again, so opening 40,000 categories ten at a time takes about 10 s, and twice as many take four times as long. To list a long tail, open it once with a large limit.
+Two million records in 60 categories take about 0.1 s, and a million in over 400,000 categories about 1 s, by any ranking and limit. A chart holds a 16-byte number for each shown category in each series, and its table holds them again. So with very many of both, give a share a ceiling: covering each of 100,000 series could take 100,000 categories, and 160 GB. Each `expand` copies the remainder and ranks it again, so opening 40,000 categories ten at a time takes about 10 s, and twice as many take four times as long. To list a long tail, open it once with a large limit.
 
 ## What's proved
 
@@ -133,14 +175,17 @@ For any records, limit, ranking and required categories:
 - You get as many as your limit asks for. The shown categories reach the count, the share or the ceiling, unless nothing is folded, and they would fall short of it without the last one that you didn't require. For a share of each series, reaching it means that every series is covered that far. Only required categories take a chart over its count or its ceiling.
 - Opening a remainder gives just the folded categories with the amounts that were folded, and each series' total is its remainder. It always shows at least one, so the remainders come to an end.
 - An opened remainder shows its own leaders in the same way, at any depth, by the limit and ranking that you pass or that it keeps. Its sizes and shares are those of just the folded categories.
+- In the table of any chart or opened remainder, every series has just one number for each label, and they add up to its total. The labels, the series and the amounts are the chart's, in its order, and the remainder comes last just when something was folded.
+- In a table, the remainder never has a shown category's label. It has the one that you asked for, unless a shown category has that.
 
-The claims are on `Chart`, `summarize` and `expand` in leaders.stet. proved.stet also says the main rules from a reader's side, straight from the records.
+The claims are on `Chart`, `summarize`, `expand` and `to_table` in leaders.stet. proved.stet also says the main rules from a reader's side, straight from the records.
 
-The proofs are for categories of Text and series of Int or Text, with functions that read a record's fields and can't fail. They cover calls that return. That the sums don't overflow is checked at run time.
+The proofs are for categories of Text and series of Int or Text, with functions that read a record's fields and can't fail, and a label function that may give any text for a category, or fail. They cover calls that return. That the sums don't overflow is checked at run time.
 
 Only tested:
-- That each of your functions is called once for each record, and that a failure in one is passed on.
+- That each of your functions is called once for each record, or for each shown category if it gives labels, and that a failure in one is passed on.
+- That the remainder's label is "Other" by default, and what's added to it if it's taken.
 - That the default ranking is `:total`, and that a count or a share outside its range is refused.
 - That a category or a series can be of another type, which a few examples try.
-- That calls return without a panic. Every level of a chart is compared with a plain model for up to 100 Int categories in 40 series. test/large.stet checks the leaders and every amount of a chart and its first remainder, for up to two million records, 400,000 categories or 100,000 series.
+- That calls return without a panic. Every level of a chart, with its table, is compared with a plain model for up to 100 Int categories in 40 series. test/large.stet checks the leaders, every amount and the table of a chart and its first remainder, for up to two million records, 400,000 categories or 100,000 series.
 - That the examples above print what's shown, which test/readme.sh checks.
