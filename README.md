@@ -171,16 +171,17 @@ For any records, limit, ranking and required categories:
 - Each series has one amount for each shown category, and that's the sum of the matching records, or zero. Its remainder is the sum over the folded categories.
 - Each series' `size` and `shown_size` are those of your records.
 - Every category that has a record or is required is either shown or folded, just once, and there are no others. A required one is shown. `has_remainder` says whether any was folded.
-- You get the leaders, by the ranking that you asked for. No folded category ranks above a shown one, unless you required that one, and both lists are in rank order. The totals, best showings and exact shares that decide this are those of your records, and a tie goes to the category that was seen first.
-- You get as many as your limit asks for. The shown categories reach the count, the share or the ceiling, unless nothing is folded, and they would fall short of it without the last one that you didn't require. For a share of each series, reaching it means that every series is covered that far. Only required categories take a chart over its count or its ceiling.
+- You get the leaders, by the ranking that you asked for. No folded category ranks above a shown one, unless you required that one, and both lists are in rank order. The totals, best showings and exact shares that decide this are those of your records. A tie goes to the higher total, and then to the category that was seen first.
+- You get as many as your limit asks for, and at least one if there are any. Leaders are added until the count, the share or the ceiling is reached, or none are left, and no further. Only required categories take a chart over its count or its ceiling.
+- Reaching a share of each series means that every series is covered that far. Reaching a share of all the series together counts only the categories whose totals are above zero, so even 100% can fold a large loss.
 - Opening a remainder gives just the folded categories with the amounts that were folded, and each series' total is its remainder. It always shows at least one, so the remainders come to an end.
 - An opened remainder shows its own leaders in the same way, at any depth, by the limit and ranking that you pass or that it keeps. Its sizes and shares are those of just the folded categories.
-- In the table of any chart or opened remainder, every series has just one number for each label, and they add up to its total. The labels, the series and the amounts are the chart's, in its order, and the remainder comes last just when something was folded.
-- In a table, the remainder never has a shown category's label. It has the one that you asked for, unless a shown category has that.
+- In the table of any chart or opened remainder, every series has just one number for each label, and they add up to its total. The labels, the series and the amounts are the chart's, in its order. The remainder comes last if anything was folded, and is left out otherwise.
+- In a table, the remainder never has exactly the same label as a shown category. It has the one that you asked for, unless a shown category has that. It may still match a folded category's label, or differ from a shown one's only in case or spaces.
 
 The claims are on `Chart`, `summarize`, `expand` and `to_table` in leaders.stet. proved.stet also says the main rules from a reader's side, straight from the records.
 
-The proofs are for categories of Text and series of Int or Text, with functions that read a record's fields and can't fail, and a label function that may give any text for a category, or fail. They cover calls that return. That the sums don't overflow is checked at run time.
+The proofs are for categories of Text and series of Int. Those about charts, but not tables, also cover series of Text. They take your category, series and amount functions to read a record's fields and never fail. Your label function may give any text for a category, or fail. The proofs cover calls that return, and overflow in a sum is checked at run time.
 
 Only tested:
 - That each of your functions is called once for each record, or for each shown category if it gives labels, and that a failure in one is passed on.
