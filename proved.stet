@@ -6,6 +6,7 @@ import ./tally { magnitude }
 
 pub data Record { category: Text, series: Int, amount: Int }
 pub data Unlabeled { category: Text }
+pub data Opening { limit: Limit?, rank_by: Ranking?, required: List<Text> }
 
 spec fn total(records: [Record], category: Text) -> Int {
   records.sum(record => if record.category == category { record.amount } else { 0 })
@@ -254,6 +255,35 @@ pub fn to_table_any(
   }
 
   chart.to_table(category => labels.get(category) else fail Unlabeled { category }, remainder_label)
+}
+
+// Opens one remainder after another, in any way, and gives the label of the last one's remainder.
+pub fn remainder_label_at_any_depth(
+  records: [Record],
+  limit: Limit,
+  rank_by: Ranking,
+  required: [Text],
+  openings: [Opening],
+  labels: Map<Text, Text>,
+  remainder_label: Str,
+) -> Text? fails Unlabeled {
+  // The harm to rule out: a reader takes the remainder for a category that's somewhere else.
+  claim if succeeds and result is some(drawn) {
+    every c: Text {
+      if required.has(c) or records.any(record => record.category == c) {
+        labels.get(c) is some(real) and real != drawn
+      }
+    }
+  }
+
+  var chart = summarize_any(records, limit, rank_by, required)
+  for opening in openings {
+    chart = try chart.expand(opening.limit, opening.rank_by, opening.required)
+  }
+
+  if not chart.has_remainder() { return none }
+  sheet = to_table_any(chart, labels, remainder_label)
+  sheet.labels[chart.categories.size]
 }
 
 // Goes all the way from the records to a table.
