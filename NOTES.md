@@ -1,13 +1,12 @@
 # Notes
 
 ## Open questions about the spec
-- **What should a table call the remainder when a shown category has the same label?** The ticket would give two labels "Other", which breaks rule 3. So in just that case the remainder becomes "Other (remainder)", whether the label was the default or the caller's. The alternative is to fail, but the table has to work on any chart.
-- **Should a folded category called "Other" change the remainder's label too?** It doesn't, since it isn't in the table, and is part of that remainder. Finding it would mean labeling every folded category.
+None.
 
 ## Rules that must always hold
 1. Each series keeps its exact total: what's shown and the remainder add up to its records.
 2. Every series has the same categories in the same order, each with its own amount, or zero.
-3. The remainder is never confused with a real category, even one that's called "Other". In a table, it never has a shown category's label.
+3. The remainder is never confused with a real category, even one that's called "Other". In a table, it never has the label of a real category, shown or not, at any depth.
 4. A category that I require is never folded.
 5. I get the leaders: as many as my limit asks for, and none passed over for a smaller one that I didn't require.
 6. Opening the remainder shows what was folded into it, with nothing lost or counted twice.

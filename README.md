@@ -80,9 +80,11 @@ north: [7, 5, 1]
 south: [4, 0, -2]
 ```
 
-Your function is called once for each shown category. If it fails, `to_table` fails in the same way. The remainder comes last, and is there whenever anything was folded, even if it comes to zero. The numbers are exact `i128`s. An opened remainder gives its table in the same way.
+The remainder comes last, and is there whenever anything was folded, even if it comes to zero. The numbers are exact `i128`s. An opened remainder gives its table in the same way.
 
-The remainder's label is "Other" unless you pass `remainder_label`. If a shown category has that very label, " (remainder)" is added to the remainder's until it differs from them all. So a real category "Other" is drawn beside "Other (remainder)".
+The remainder's label is "Other" unless you pass `remainder_label`. " (remainder)" is added to it until it differs from the label of every category in the chart as it was first made, whether that's shown here, folded or shown at any level above. So if there's a real category "Other", every remainder is "Other (remainder)".
+
+With no remainder, your function is called once for each shown category. With one, it's called once for every category of the first chart, starting with those shown here. If it fails for any, `to_table` fails in the same way. So a table with a remainder costs as much as labeling the whole first chart, however few it shows and however deep it is. If your function is slow, look the labels up once and keep them in a Map.
 
 ## Choosing the categories
 
@@ -177,14 +179,14 @@ For any records, limit, ranking and required categories:
 - Opening a remainder gives just the folded categories with the amounts that were folded, and each series' total is its remainder. It always shows at least one, so the remainders come to an end.
 - An opened remainder shows its own leaders in the same way, at any depth, by the limit and ranking that you pass or that it keeps. Its sizes and shares are those of just the folded categories.
 - In the table of any chart or opened remainder, every series has just one number for each label, and they add up to its total. The labels, the series and the amounts are the chart's, in its order. The remainder comes last if anything was folded, and is left out otherwise.
-- In a table, the remainder never has exactly the same label as a shown category. It has the one that you asked for, unless a shown category has that. It may still match a folded category's label, or differ from a shown one's only in case or spaces.
+- In a table at any depth, the remainder never has the label of a category that has a record or was required in the first chart. It has the one that you asked for, unless that's taken.
 
 The claims are on `Chart`, `summarize`, `expand` and `to_table` in leaders.stet. proved.stet also says the main rules from a reader's side, straight from the records.
 
 The proofs are for categories of Text and series of Int. Those about charts, but not tables, also cover series of Text. They take your category, series and amount functions to read a record's fields and never fail. Your label function may give any text for a category, or fail. The proofs cover calls that return, and overflow in a sum is checked at run time.
 
 Only tested:
-- That each of your functions is called once for each record, or for each shown category if it gives labels, and that a failure in one is passed on.
+- That each of your functions is called once for each record, or for each category that needs a label, and that a failure in one is passed on.
 - That the remainder's label is "Other" by default, and what's added to it if it's taken.
 - That the default ranking is `:total`, and that a count or a share outside its range is refused.
 - That a category or a series can be of another type, which a few examples try.

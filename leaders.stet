@@ -64,6 +64,8 @@ pub type Chart<C: Key + Copy + Owned, S: Key + Copy + Owned> {
   rest: Tally<C, S>,
   limit: Limit,
   rank_by: Ranking,
+  // Every category of the chart as it was first made. Its opened remainders share the list.
+  original: Frozen<List<C>>,
   // What the chart was chosen from, with both the shown and the folded categories.
   whole: ProofOnly<Tally<C, S>>,
 }
@@ -166,6 +168,9 @@ pub spec fn Chart.fits_limit(self, limit: Limit, required: [C]) -> Bool {
   leading.fits_limit(@whole, @categories, @folded, limit, required)
 }
 
+// For claims: every category of the chart as it was first made, before any remainder was opened.
+pub spec fn Chart.original_categories(self) -> [C] { @original.value }
+
 // For claims: the limit that `expand` keeps.
 pub spec fn Chart.kept_limit(self) -> Limit { @limit }
 
@@ -225,6 +230,12 @@ pub fn summarize<R, C: Key + Copy + Owned, S: Key + Copy + Owned, E>(
     every c: C {
       (result.categories.has(c) or result.folded.has(c))
         == (required.has(c) or records.any(r => category(r) == c))
+    }
+  }
+
+  claim if succeeds {
+    every c: C {
+      result.original_categories().has(c) == (required.has(c) or records.any(r => category(r) == c))
     }
   }
 
@@ -348,7 +359,8 @@ pub fn summarize<R, C: Key + Copy + Owned, S: Key + Copy + Owned, E>(
     tally.include(wanted)
   }
 
-  chart_of(tally, limit, rank_by, required)
+  original = Frozen.of(tally.rows.keys())
+  chart_of(tally, limit, rank_by, required, original)
 }
 
 // For claims: the items without their repeats, in the order that they first come.
@@ -434,14 +446,17 @@ pub fn Chart.expand(
     }
   }
 
+  claim if result is some(inner) { inner.original_categories() == @original_categories() }
+
   if not @has_remainder() { return none }
-  chart_of(copy @rest, limit else @limit, rank_by else @rank_by, required)
+  chart_of(copy @rest, limit else @limit, rank_by else @rank_by, required, @original)
 }
 
 // Gives the chart as a table, in the same order, with the remainder last if anything was folded.
-// `label` is called once for each shown category, and a failure in it is passed on.
+// `label` is called once for each shown category. If there's a remainder, it's then called once for
+// every other category of the chart as it was first made. A failure in it is passed on.
 //
-// If a shown category has the remainder's label, the remainder's gets " (remainder)" after it.
+// The remainder's label gets " (remainder)" after it until it's none of those categories'.
 pub fn Chart.to_table<C: Key + Copy + Owned, S: Key + Copy + Owned, E>(
   self,
   label: fn(C) -> Text fails E,
@@ -455,10 +470,17 @@ pub fn Chart.to_table<C: Key + Copy + Owned, S: Key + Copy + Owned, E>(
       and every at, c in @categories { result.labels[at] == label(c) }
   }
 
-  // The remainder's label is no shown category's. It's the one that was asked for, if that's free.
+  // The remainder's label is no category's, whether that's shown here, folded or shown above.
   claim if succeeds and not @folded.is_empty() {
     not result.labels[..shown].has(result.labels[shown])
-      and (result.labels[..shown].has(remainder_label) or result.labels[shown] == remainder_label)
+      and every c in @original_categories() { label(c) != result.labels[shown] }
+  }
+
+  // It's the one that was asked for, if that's free.
+  claim if succeeds and not @folded.is_empty() {
+    result.labels[shown] == remainder_label
+      or result.labels[..shown].has(remainder_label)
+      or any c in @original_categories() { label(c) == remainder_label }
   }
 
   // Each series has its amounts, and then its remainder if anything was folded.
@@ -479,7 +501,11 @@ pub fn Chart.to_table<C: Key + Copy + Owned, S: Key + Copy + Owned, E>(
 
   var labels = List<Text>()
   for category in @categories { labels.push(label(category)) }
-  if @has_remainder() { labels.push(distinct_label(remainder_label, labels)) }
+  if @has_remainder() {
+    in_table = Set.of(@categories)
+    elsewhere = @original.value.filter(c => not in_table.has(c)).map(c => label(c))
+    labels.push(distinct_label(remainder_label, labels + elsewhere))
+  }
 
   series = @series.map(line => TableSeries {
     name: line.name,
@@ -508,6 +534,7 @@ fn chart_of<C: Key + Copy + Owned, S: Key + Copy + Owned>(
   limit: Limit,
   rank_by: Ranking,
   required: [C],
+  take original: Frozen<List<C>>,
 ) -> Chart<C, S> {
   claim is_permutation(result.categories + result.folded, (old tally).rows.keys())
   claim every c in required { (old tally).rows.has(c) == result.categories.has(c) }
@@ -520,6 +547,7 @@ fn chart_of<C: Key + Copy + Owned, S: Key + Copy + Owned>(
 
   claim every c in result.folded { identical(result.rest.rows.get(c), (old tally).rows.get(c)) }
   claim identical(result.whole, old tally)
+  claim result.original_categories() == (old original).value
   claim result.follows_ranking(rank_by, required) and result.rank_by == rank_by
   claim result.fits_limit(limit, required) and result.limit == limit
 
@@ -542,6 +570,7 @@ fn chart_of<C: Key + Copy + Owned, S: Key + Copy + Owned>(
     rest: tally,
     limit,
     rank_by,
+    original,
     whole: proof_only(old tally),
   }
 }

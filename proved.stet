@@ -247,7 +247,10 @@ pub fn to_table_any(
   labels: Map<Text, Text>,
   remainder_label: Str,
 ) -> Table<Int> fails Unlabeled {
-  claim fails == chart.categories.any(category => not labels.has(category))
+  claim fails
+    == (chart.categories.any(category => not labels.has(category))
+      or (chart.has_remainder()
+        and chart.original_categories().any(category => not labels.has(category))))
 
   // The harm to rule out: a reader takes the remainder for a real category.
   claim if succeeds and chart.has_remainder() {

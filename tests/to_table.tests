@@ -78,7 +78,7 @@ test "a number can be too large for an Int" {
 test "the remainder never has the label of a shown category" {
   sales = [sale("Other", "x", 9), sale("Other (remainder)", "x", 4), sale("c", "x", 1)]
   expect chart(sales, :count(1)).to_table(product => product)
-    == Table { labels: ["Other", "Other (remainder)"], series: [line("x", [9, 5])] }
+    == Table { labels: ["Other", "Other (remainder) (remainder)"], series: [line("x", [9, 5])] }
   expect chart(sales, :count(2)).to_table(product => product).labels
     == ["Other", "Other (remainder)", "Other (remainder) (remainder)"]
 }
@@ -89,9 +89,9 @@ test "that goes for the caller's own labels too" {
   expect top.to_table(_ => "Other").labels == ["Other", "Other (remainder)"]
 }
 
-test "a category called Other changes nothing unless it's shown beside the remainder's label" {
+test "a category called Other changes nothing unless a remainder would have its label" {
   sales = [sale("a", "x", 9), sale("Other", "x", 4), sale("c", "x", 1)]
-  expect chart(sales, :count(1)).to_table(product => product).labels == ["a", "Other"]
+  expect chart(sales, :count(1)).to_table(product => product).labels == ["a", "Other (remainder)"]
   expect chart(sales, :count(3)).to_table(product => product).labels == ["a", "Other", "c"]
 
   top = chart(sales, :count(2))
@@ -113,10 +113,10 @@ fn label_unless(edit calls: List<Text>, product: Str, bad: Str) -> Text {
   product
 }
 
-test "each shown category is labeled once, and no folded one is" {
+test "each category is labeled once, and the shown ones come first" {
   var calls = List<Text>()
-  _ = chart(shops(), :count(3)).to_table(product => label_unless(edit calls, product, "juice"))
-  expect calls == ["tea", "coffee", "cocoa"]
+  _ = chart(shops(), :count(3)).to_table(product => label_unless(edit calls, product, "milk"))
+  expect calls == ["tea", "coffee", "cocoa", "juice"]
 }
 
 test "a failure to label is passed on, and ends the calls" {
