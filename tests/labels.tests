@@ -54,3 +54,44 @@ test "a failure to label a category that isn't shown only matters if there's a r
   expect opened(top(letters, 2).expand()).to_table(name => label_unless(name, "a"))
     == sheet(["c"], [3])
 }
+
+// The labels of a table in which some categories have been given labels of their own.
+fn relabeled(chart: Chart<Text, Text>, own: [(Text, Text)], wanted: Str = "Other") -> List<Text> {
+  labels = Map.of_pairs(own.list())
+  chart.to_table(name => labels.get(name) else name, wanted).labels
+}
+
+test "the remainder's label doesn't differ from a category's in just case or white space" {
+  first = top(letters, 1)
+  expect relabeled(first, [("a", "OTHER")]) == ["OTHER", "Other (remainder)"]
+  expect relabeled(first, [("a", "Other ")]) == ["Other ", "Other (remainder)"]
+  expect relabeled(first, [("a", "Others")]) == ["Others", "Other"]
+  expect relabeled(first, [("c", " övrigt")], "Övrigt") == ["a", "Övrigt (remainder)"]
+  expect relabeled(first, [("b", "other"), ("c", "OTHER (Remainder)")])
+    == ["a", "Other (remainder) (remainder)"]
+}
+
+test "that goes for any alphabet and any white space, and neither label is tidied" {
+  (real, wanted) = each(
+    ("ПРОЧЕЕ", "Прочее"),
+    ("ΛΟΙΠΈΣ", "Λοιπές"),
+    ("ÜBERSCHUSS", "Überschuß"),
+    ("DİĞER", "Diğer"),
+    ("kalanı", "KALANI"),
+    ("\u{a0}Other\u{3000}", "\tOTHER\n"),
+    (" ", ""),
+  )
+  expect relabeled(top(letters, 1), [("a", real)], wanted) == [real, "{wanted} (remainder)"]
+}
+
+test "no other likeness counts" {
+  (real, wanted) = each(
+    ("Ovrigt", "Övrigt"),
+    ("O\u{308}vrigt", "Övrigt"),
+    ("All  others", "All others"),
+    ("Other\u{200b}", "Other"),
+    ("\u{41e}ther", "Other"),
+    ("kır", "kir"),
+  )
+  expect relabeled(top(letters, 1), [("a", real)], wanted) == [real, wanted]
+}
