@@ -1,6 +1,7 @@
 // This file is only here for its proofs. A function that takes closures is proved for those that it
 // is given, so this gives `summarize` some that can return anything, with any other arguments.
 
+import unicode
 import ./leaders { Chart, Limit, Percent, Ranking, Table }
 import ./tally { magnitude }
 
@@ -274,7 +275,9 @@ pub fn remainder_label_at_any_depth(
   claim if succeeds and result is some(drawn) {
     every c: Text {
       if required.has(c) or records.any(record => record.category == c) {
-        labels.get(c) is some(real) and real != drawn
+        labels.get(c) is some(real)
+          and real != drawn
+          and unicode.fold_full(unicode.trim(real)) != unicode.fold_full(unicode.trim(drawn))
       }
     }
   }

@@ -2,10 +2,13 @@
 // words that they often clash.
 
 import leaders
+import unicode
 
-table Word | text: Str {
-  other    | "Other"
-  smith    | "Smith"
+// Each word is spelled out in three cases, so that the model needs no rules for changing case.
+table Word | cases: [Str; 3] {
+  other    | ["Other", "OTHER", "other"]
+  smith    | ["Smith", "SMITH", "smith"]
+  surplus  | ["Überschuß", "ÜBERSCHUSS", "überschuss"]
 }
 
 table Ending | text: Str {
@@ -14,9 +17,30 @@ table Ending | text: Str {
   twice      | " (remainder) (remainder)"
 }
 
-data Label { word: Word, ending: Ending }
+type Case = title | upper | lower
 
-fn Label.spelled(self) -> Text { "{@word.text}{@ending.text}" }
+table Space | text: Str {
+  tight     | ""
+  plain     | " "
+  wide      | "\u{3000}"
+}
+
+data Label { before: Space, word: Word, case: Case, ending: Ending, after: Space }
+
+fn Label.spelled(self) -> Text {
+  ending: Text = if @case is :upper { @ending.text.upper_ascii() } else { @ending.text }
+  "{@before.text}{@word.cases[Int(@case)]}{ending}{@after.text}"
+}
+
+// What's left of a label once its case and the white space at its ends are gone.
+fn gist(label: Str) -> Text {
+  var text: Text = label
+  for word in Word.all {
+    for spelling in word.cases { text = text.replace(spelling, word.name) }
+  }
+
+  unicode.trim(text).lower_ascii()
+}
 
 type Few = Int where 1 <= it <= 4
 
@@ -28,7 +52,7 @@ fn model_labels(shown: [Text], everyone: [Text], has_remainder: Bool, wanted: St
   if not has_remainder { return labels }
 
   var last: Text = wanted
-  while (everyone + labels).has(last) { last += " (remainder)" }
+  while (everyone + labels).any(other => gist(other) == gist(last)) { last += " (remainder)" }
   labels.push(last)
   labels
 }
@@ -63,5 +87,26 @@ test "the labels and the calls for them agree with the model at every level" (
     expect sheet.labels == model_labels(shown, everyone, chart.has_remainder(), wanted.spelled())
     expect calls.sorted() == if chart.has_remainder() { charted } else { chart.categories.sorted() }
     chart = chart.expand(:count(later_count)) else return
+  }
+}
+
+fn remainder_beside(real: Str, wanted: Str) -> Text {
+  chart = leaders.summarize([2, 1], n => n, _ => (), n => n, :count(1))
+  chart.to_table(_ => real, wanted).labels[1]
+}
+
+test "every character is like its other cases, and every white space is ignored at the ends" {
+  for code in 0..0x20000 {
+    char = Char.of(u32(code)) else continue
+    real = "{char}"
+    if char.is_space() {
+      expect remainder_beside("{char}x{char}", "x") == "x (remainder)"
+    }
+
+    for wanted in [unicode.upper(real), unicode.lower(real), unicode.lower_simple(real)] {
+      if wanted != real {
+        expect remainder_beside(real, wanted) == "{wanted} (remainder)"
+      }
+    }
   }
 }
