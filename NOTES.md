@@ -6,7 +6,7 @@ None.
 ## Rules that must always hold
 1. Each series keeps its exact total: what's shown and the remainder add up to its records.
 2. Every series has the same categories in the same order, each with its own amount, or zero.
-3. The remainder is never confused with a real category, even one that's called "Other". In a table, it never has the label of a real category, shown or not, at any depth.
+3. The remainder is never confused with a real category, even one that's called "Other". In a table, it never has a label like that of a real category, shown or not, at any depth.
 4. A category that I require is never folded.
 5. I get the leaders: as many as my limit asks for, and none passed over for a smaller one that I didn't require.
 6. Opening the remainder shows what was folded into it, with nothing lost or counted twice.
@@ -21,4 +21,5 @@ These hold for every ranking, limit and ceiling, and in opened remainders too.
 - The limit is kept even if that leaves just one category in the remainder.
 - 100% of all the series together still folds trailing categories whose totals are zero or negative. 100% of each series only folds those whose size is zero in every series.
 - No chart is refused for being too large.
-- A table compares labels exactly, so a category "other" leaves the remainder as "Other". Two categories that are given the same label both keep it, each with its own numbers.
+- Case is ignored by Unicode's full case folding, so "ß" is like "SS" and "ss". Two labels are also alike if they match by Turkish rules, as "Diğer" and "DİĞER" do, but "ı" isn't like "i".
+- Two categories that are given the same label both keep it, each with its own numbers.

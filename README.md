@@ -82,7 +82,9 @@ south: [4, 0, -2]
 
 The remainder comes last, and is there whenever anything was folded, even if it comes to zero. The numbers are exact `i128`s. An opened remainder gives its table in the same way.
 
-The remainder's label is "Other" unless you pass `remainder_label`. " (remainder)" is added to it until it differs from the label of every category in the chart as it was first made, whether that's shown here, folded or shown at any level above. So if there's a real category "Other", every remainder is "Other (remainder)".
+The remainder's label is "Other" unless you pass `remainder_label`. " (remainder)" is added to it until it's unlike the label of every category in the chart as it was first made, whether that's shown here, folded or shown at any level above. So if there's a real category "Other", every remainder is "Other (remainder)".
+
+Two labels are alike if they differ only in case, in any alphabet, or in white space at either end. So "OTHER" and "Other " count as "Other", though no label is trimmed or has its case changed. No other likeness is caught, such as a missing accent, an accent typed as a separate character, an invisible character or a look-alike letter from another alphabet.
 
 With no remainder, your function is called once for each shown category. With one, it's called once for every category of the first chart, starting with those shown here. If it fails for any, `to_table` fails in the same way. So a table with a remainder costs as much as labeling the whole first chart, however few it shows and however deep it is. If your function is slow, look the labels up once and keep them in a Map.
 
@@ -179,7 +181,7 @@ For any records, limit, ranking and required categories:
 - Opening a remainder gives just the folded categories with the amounts that were folded, and each series' total is its remainder. It always shows at least one, so the remainders come to an end.
 - An opened remainder shows its own leaders in the same way, at any depth, by the limit and ranking that you pass or that it keeps. Its sizes and shares are those of just the folded categories.
 - In the table of any chart or opened remainder, every series has just one number for each label, and they add up to its total. The labels, the series and the amounts are the chart's, in its order. The remainder comes last if anything was folded, and is left out otherwise.
-- In a table at any depth, the remainder never has the label of a category that has a record or was required in the first chart. It has the one that you asked for, unless that's taken.
+- In a table at any depth, the remainder's label is unlike that of every category that has a record or was required in the first chart. It's the one that you asked for, unless that's like one of those. Which labels count as alike is only tested, beyond those that are equal once Unicode's trimming and case folding are applied.
 
 The claims are on `Chart`, `summarize`, `expand` and `to_table` in leaders.stet. proved.stet also says the main rules from a reader's side, straight from the records.
 

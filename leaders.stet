@@ -4,6 +4,7 @@
 pub module
 
 import ./choice
+import ./labeling { are_alike }
 import ./leading
 import ./ranking
 import ./tally { Tally, magnitude }
@@ -456,7 +457,8 @@ pub fn Chart.expand(
 // `label` is called once for each shown category. If there's a remainder, it's then called once for
 // every other category of the chart as it was first made. A failure in it is passed on.
 //
-// The remainder's label gets " (remainder)" after it until it's none of those categories'.
+// The remainder's label gets " (remainder)" after it until it's unlike all of theirs. Labels that
+// differ only in case, or in white space at either end, count as alike.
 pub fn Chart.to_table<C: Key + Copy + Owned, S: Key + Copy + Owned, E>(
   self,
   label: fn(C) -> Text fails E,
@@ -470,17 +472,17 @@ pub fn Chart.to_table<C: Key + Copy + Owned, S: Key + Copy + Owned, E>(
       and every at, c in @categories { result.labels[at] == label(c) }
   }
 
-  // The remainder's label is no category's, whether that's shown here, folded or shown above.
+  // The remainder's label is like no category's, whether that's shown here, folded or shown above.
   claim if succeeds and not @folded.is_empty() {
-    not result.labels[..shown].has(result.labels[shown])
-      and every c in @original_categories() { label(c) != result.labels[shown] }
+    (every at in 0..shown { not are_alike(result.labels[at], result.labels[shown]) })
+      and every c in @original_categories() { not are_alike(label(c), result.labels[shown]) }
   }
 
   // It's the one that was asked for, if that's free.
   claim if succeeds and not @folded.is_empty() {
     result.labels[shown] == remainder_label
-      or result.labels[..shown].has(remainder_label)
-      or any c in @original_categories() { label(c) == remainder_label }
+      or (any at in 0..shown { are_alike(result.labels[at], remainder_label) })
+      or any c in @original_categories() { are_alike(label(c), remainder_label) }
   }
 
   // Each series has its amounts, and then its remainder if anything was folded.
@@ -504,7 +506,7 @@ pub fn Chart.to_table<C: Key + Copy + Owned, S: Key + Copy + Owned, E>(
   if @has_remainder() {
     in_table = Set.of(@categories)
     elsewhere = @original.value.filter(c => not in_table.has(c)).map(c => label(c))
-    labels.push(distinct_label(remainder_label, labels + elsewhere))
+    labels.push(labeling.for_remainder(remainder_label, labels + elsewhere))
   }
 
   series = @series.map(line => TableSeries {
@@ -513,20 +515,6 @@ pub fn Chart.to_table<C: Key + Copy + Owned, S: Key + Copy + Owned, E>(
   })
 
   Table { labels, series }
-}
-
-// In a table, only its label tells the remainder from a real category, so it can't share one.
-fn distinct_label(wanted: Str, taken: [Text]) -> Text {
-  claim terminates
-
-  var label: Text = wanted
-  while taken.has(label) {
-    decreases taken.count(other => other.size >= label.size)
-
-    label += " (remainder)"
-  }
-
-  label
 }
 
 fn chart_of<C: Key + Copy + Owned, S: Key + Copy + Owned>(

@@ -96,7 +96,8 @@ test "a category called Other changes nothing unless a remainder would have its 
 
   top = chart(sales, :count(2))
   expect top.to_table(product => product, "Rest").labels == ["a", "Other", "Rest"]
-  expect top.to_table(product => product.lower_ascii()).labels == ["a", "other", "Other"]
+  expect top.to_table(product => product.lower_ascii()).labels
+    == ["a", "other", "Other (remainder)"]
 }
 
 test "categories with the same label stay apart" {
