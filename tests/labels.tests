@@ -95,3 +95,22 @@ test "no other likeness counts" {
   )
   expect relabeled(top(letters, 1), [("a", real)], wanted) == [real, wanted]
 }
+
+const people: List<(Text, Int)> = [("p", 9), ("q", 4), ("r", 3), ("s", 2), ("t", 1)]
+const smiths: List<(Text, Text)> = [("p", "Smith"), ("q", "Smith")]
+
+test "a later category with the same label is numbered" {
+  expect top(people, 2).to_table(_ => "Smith") == sheet(["Smith", "Smith (2)", "Other"], [9, 4, 6])
+  expect relabeled(top(people, 2), smiths) == ["Smith", "Smith (2)", "Other"]
+}
+
+test "the remainder's label is unlike a numbered one" {
+  wanted = each("Smith (2)", "SMITH (2) ")
+  expect relabeled(top(people, 2), smiths, wanted) == ["Smith", "Smith (2)", "{wanted} (remainder)"]
+}
+
+test "numbering skips the caller's own labels, and compares them exactly" {
+  own = Map.of_pairs(smiths + [("r", "Smith (2)"), ("s", "smith")])
+  expect top(people, 4).to_table(name => own.get(name) else name)
+    == sheet(["Smith", "Smith (3)", "Smith (2)", "smith", "Other"], [9, 4, 3, 2, 1])
+}
