@@ -472,6 +472,9 @@ pub fn Chart.to_table<C: Key + Copy + Owned, S: Key + Copy + Owned, E>(
       and every at, c in @categories { result.labels[at] == label(c) }
   }
 
+  // No two labels are the same.
+  claim if succeeds { result.labels.all_distinct(text => text) }
+
   // The remainder's label is like no category's, whether that's shown here, folded or shown above.
   claim if succeeds and not @folded.is_empty() {
     (every at in 0..shown { not are_alike(result.labels[at], result.labels[shown]) })

@@ -15,6 +15,9 @@ table Ending | text: Str {
   bare       | ""
   once       | " (remainder)"
   twice      | " (remainder) (remainder)"
+  second     | " (2)"
+  third      | " (3)"
+  nested     | " (2) (2)"
 }
 
 type Case = title | upper | lower
@@ -48,7 +51,17 @@ type Few = Int where 1 <= it <= 4
 data Category { label: Label, amount: Few?, is_required: Bool }
 
 fn model_labels(shown: [Text], everyone: [Text], has_remainder: Bool, wanted: Str) -> List<Text> {
-  var labels = shown.list()
+  var labels = List<Text>()
+  for at, given in shown {
+    var label = given, number = 2
+    while shown[..at].has(given) and (shown + labels).has(label) {
+      label = "{given} ({number})"
+      number += 1
+    }
+
+    labels.push(label)
+  }
+
   if not has_remainder { return labels }
 
   var last: Text = wanted
@@ -87,6 +100,19 @@ test "the labels and the calls for them agree with the model at every level" (
     expect sheet.labels == model_labels(shown, everyone, chart.has_remainder(), wanted.spelled())
     expect calls.sorted() == if chart.has_remainder() { charted } else { chart.categories.sorted() }
     chart = chart.expand(:count(later_count)) else return
+  }
+}
+
+// Whole labels seldom repeat when they're drawn, so this tries every short list of a few.
+test "every five labels that could be numbered alike agree with the model" {
+  texts = ["x", "X", "x (2)", "x (3)", "x (2) (2)"]
+  chart = leaders.summarize([0, 1, 2, 3, 4], id => id, _ => (), _ => 1, :count(each(4, 5)))
+  for choice in 0..texts.size.pow(5) {
+    given: List<Text> = List.filled_by(5, id => texts[choice / texts.size.pow(id) % texts.size])
+    labels = chart.to_table(id => given[id], "x (2)").labels
+    expect labels
+      == model_labels(given[..chart.categories.size], given, chart.has_remainder(), "x (2)")
+    expect Set.of(labels).size == labels.size
   }
 }
 
