@@ -12,6 +12,7 @@ None.
 6. Opening the remainder shows what was folded into it, with nothing lost or counted twice.
 7. When I ask for a share of each series, every series is covered that far unless my ceiling was reached, with no more leaders than that takes. The sizes that it reports are those of my records.
 8. In a table, every series has just one number for each label, and its numbers add up to its total.
+9. No two labels in a table are the same.
 
 These hold for every ranking, limit and ceiling, and in opened remainders too.
 
@@ -22,4 +23,4 @@ These hold for every ranking, limit and ceiling, and in opened remainders too.
 - 100% of all the series together still folds trailing categories whose totals are zero or negative. 100% of each series only folds those whose size is zero in every series.
 - No chart is refused for being too large.
 - Case is ignored by Unicode's full case folding, so "ß" is like "SS" and "ss". Two labels are also alike if they match by Turkish rules, as "Diğer" and "DİĞER" do, but "ı" isn't like "i".
-- Two categories that are given the same label both keep it, each with its own numbers.
+- Each table numbers its own repeated labels. So a Smith that was folded is plain "Smith" in the opened remainder, even if another was shown above, and "Smith (2)" may be a label that I gave a category which isn't shown here.

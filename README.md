@@ -82,7 +82,9 @@ south: [4, 0, -2]
 
 The remainder comes last, and is there whenever anything was folded, even if it comes to zero. The numbers are exact `i128`s. An opened remainder gives its table in the same way.
 
-The remainder's label is "Other" unless you pass `remainder_label`. " (remainder)" is added to it until it's unlike the label of every category in the chart as it was first made, whether that's shown here, folded or shown at any level above. So if there's a real category "Other", every remainder is "Other (remainder)".
+No two labels in a table are the same. If you give several shown categories one label, the first keeps it, and the later ones are numbered, as in "Smith", "Smith (2)". Each gets the lowest number from 2 up that makes a label which you gave no shown category, and which no earlier one has taken. These are compared exactly, so "mW" and "MW" stay as they are.
+
+The remainder's label is "Other" unless you pass `remainder_label`. " (remainder)" is added to it until it's unlike the label of every category in the chart as it was first made, whether that's shown here, folded or shown at any level above, and unlike every other label in the table. So if there's a real category "Other", every remainder is "Other (remainder)".
 
 Two labels are alike if they differ only in case, in any alphabet, or in white space at either end. So "OTHER" and "Other " count as "Other", though no label is trimmed or has its case changed. No other likeness is caught, such as a missing accent, an accent typed as a separate character, an invisible character or a look-alike letter from another alphabet.
 
@@ -180,8 +182,9 @@ For any records, limit, ranking and required categories:
 - Reaching a share of each series means that every series is covered that far. Reaching a share of all the series together counts only the categories whose totals are above zero, so even 100% can fold a large loss.
 - Opening a remainder gives just the folded categories with the amounts that were folded, and each series' total is its remainder. It always shows at least one, so the remainders come to an end.
 - An opened remainder shows its own leaders in the same way, at any depth, by the limit and ranking that you pass or that it keeps. Its sizes and shares are those of just the folded categories.
-- In the table of any chart or opened remainder, every series has just one number for each label, and they add up to its total. The labels, the series and the amounts are the chart's, in its order. The remainder comes last if anything was folded, and is left out otherwise.
-- In a table at any depth, the remainder's label is unlike that of every category that has a record or was required in the first chart. It's the one that you asked for, unless that's like one of those. Which labels count as alike is only tested, beyond those that are equal once Unicode's trimming and case folding are applied.
+- In the table of any chart or opened remainder, every series has just one number for each label, and they add up to its total. The categories, the series and the amounts are the chart's, in its order. The remainder comes last if anything was folded, and is left out otherwise.
+- No two labels in a table are the same. A shown category has the label that you gave it, unless an earlier one was given that too. Then it has a number after it, and isn't a label that you gave any shown category.
+- In a table at any depth, the remainder's label is unlike the table's others, and unlike that of every category that has a record or was required in the first chart. It's the one that you asked for, unless that's like one of those. Which labels count as alike is only tested, beyond those that are equal once Unicode's trimming and case folding are applied.
 
 The claims are on `Chart`, `summarize`, `expand` and `to_table` in leaders.stet. proved.stet also says the main rules from a reader's side, straight from the records.
 
@@ -190,6 +193,7 @@ The proofs are for categories of Text and series of Int. Those about charts, but
 Only tested:
 - That each of your functions is called once for each record, or for each category that needs a label, and that a failure in one is passed on.
 - That the remainder's label is "Other" by default, and what's added to it if it's taken.
+- That a repeated label gets the lowest free number, and that 100,000 repeats are numbered within a few seconds.
 - That the default ranking is `:total`, and that a count or a share outside its range is refused.
 - That a category or a series can be of another type, which a few examples try.
 - That calls return without a panic. Every level of a chart, with its table, is compared with a plain model for up to 100 Int categories in 40 series. test/large.stet checks the leaders, every amount and the table of a chart and its first remainder, for up to two million records, 400,000 categories or 100,000 series.

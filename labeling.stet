@@ -2,6 +2,62 @@
 
 import unicode
 
+// Makes the labels distinct. The first of several that are the same stays as it is, and each later
+// one gets the lowest number from 2 up that's free.
+pub fn numbered(given: [Text]) -> List<Text> {
+  claim result.size == given.size and result.all_distinct(label => label)
+  claim every own in given { result.has(own) }
+  claim every at, own in given {
+    if given[..at].has(own) {
+      has_number(result[at], own) and not given.has(result[at])
+    } else {
+      result[at] == own
+    }
+  }
+
+  var labels = List<Text>(), taken = Set.of(given)
+
+  // Where each label's search for a number goes on from, so that many repeats stay quick.
+  var next = Map<Text, Int>()
+  for at, own in given {
+    invariant labels.size == at and labels.all_distinct(label => label)
+    invariant every label: Text { next.has(label) == given[..at].has(label) }
+    invariant every label: Text { taken.has(label) == (given.has(label) or labels.has(label)) }
+    invariant every label in labels { given[..at].has(label) or not given.has(label) }
+    invariant every label in given[..at] { labels.has(label) }
+    invariant every _, number in next { number >= 2 }
+    invariant every done, label in labels {
+      if given[..done].has(given[done]) {
+        has_number(label, given[done]) and not given.has(label)
+      } else {
+        label == given[done]
+      }
+    }
+
+    if edit next.get(own) is some(number) {
+      while taken.has(with_number(own, number)) { number += 1 }
+      label = with_number(own, number)
+      prove has_number(label, own)
+      taken.add(label)
+      labels.push(label)
+    } else {
+      next[own] = 2
+      labels.push(own)
+    }
+  }
+
+  labels
+}
+
+fn with_number(label: Str, number: Int) -> Text { "{label} ({number})" }
+
+// For claims: whether a label is another with a number after it.
+pub spec fn has_number(label: Str, own: Str) -> Bool {
+  opaque
+
+  any number: Int { number >= 2 and label == "{own} ({number})" }
+}
+
 // For claims: whether two labels differ only in case, or in white space at either end.
 pub spec fn are_alike(a: Str, b: Str) -> Bool {
   gist(a) == gist(b) or turkish_gist(a) == turkish_gist(b)

@@ -4,7 +4,7 @@
 pub module
 
 import ./choice
-import ./labeling { are_alike }
+import ./labeling { are_alike, has_number }
 import ./leading
 import ./ranking
 import ./tally { Tally, magnitude }
@@ -457,8 +457,10 @@ pub fn Chart.expand(
 // `label` is called once for each shown category. If there's a remainder, it's then called once for
 // every other category of the chart as it was first made. A failure in it is passed on.
 //
-// The remainder's label gets " (remainder)" after it until it's unlike all of theirs. Labels that
-// differ only in case, or in white space at either end, count as alike.
+// If shown categories have the same label, the later ones are numbered, as in "Smith (2)".
+// The remainder's label gets " (remainder)" after it until it's unlike every category's, and every
+// other in the table. For that, labels are alike if they differ only in case, or in white space at
+// either end.
 pub fn Chart.to_table<C: Key + Copy + Owned, S: Key + Copy + Owned, E>(
   self,
   label: fn(C) -> Text fails E,
@@ -469,7 +471,18 @@ pub fn Chart.to_table<C: Key + Copy + Owned, S: Key + Copy + Owned, E>(
   // The labels are the shown categories', and then one for the remainder if anything was folded.
   claim if succeeds {
     result.labels.size == shown + (if @folded.is_empty() { 0 } else { 1 })
-      and every at, c in @categories { result.labels[at] == label(c) }
+  }
+
+  // A category has its own label. If an earlier one had that, a number makes it no shown one's.
+  claim if succeeds {
+    given = @categories.map(c => label(c))
+    every at, own in given {
+      if given[..at].has(own) {
+        has_number(result.labels[at], own) and not given.has(result.labels[at])
+      } else {
+        result.labels[at] == own
+      }
+    }
   }
 
   // No two labels are the same.
@@ -504,8 +517,7 @@ pub fn Chart.to_table<C: Key + Copy + Owned, S: Key + Copy + Owned, E>(
     }
   }
 
-  var labels = List<Text>()
-  for category in @categories { labels.push(label(category)) }
+  var labels = labeling.numbered(@categories.map(c => label(c)))
   if @has_remainder() {
     in_table = Set.of(@categories)
     elsewhere = @original.value.filter(c => not in_table.has(c)).map(c => label(c))

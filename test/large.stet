@@ -170,7 +170,20 @@ fn run(record_count: Size, category_count: Int, series_count: Size, limit: Limit
   }
 }
 
+// Numbering a repeated label mustn't start again from 2 each time.
+fn run_with_one_label(count: Size) {
+  ids = List.filled_by(count, id => id)
+  chart = leaders.summarize(ids, id => id, _ => 0, _ => 1, :count(count))
+  started = Clock.monotonic()
+  labels = chart.to_table(_ => "x").labels
+  took = Clock.monotonic() - started
+  if labels != ["x"] + ids[1..].map(id => "x ({id + 1})") { panic("the numbered labels are wrong") }
+  if took > 3s { panic("numbering the labels took {took}") }
+  Console.print("{count} categories with one label: numbered in {took}")
+}
+
 fn main() {
+  run_with_one_label(100_000)
   run(2_000_000, 60, 12, :count(5))
   run(2_000_000, 60, 12, :percent_with_ceiling(80, at_most: 30))
   run(1_000_000, 500_000, 4, :percent(80))

@@ -102,7 +102,7 @@ test "a category called Other changes nothing unless a remainder would have its 
 
 test "categories with the same label stay apart" {
   expect chart(shops(), :count(2)).to_table(_ => "drink") == Table {
-    labels: ["drink", "drink", "Other"],
+    labels: ["drink", "drink (2)", "Other"],
     series: [line("North", [25, 0, 20]), line("South", [25, 30, 0])],
   }
 }
