@@ -33,3 +33,30 @@ test "numbers keep their signs and every digit, and a series can be a number" {
   expect json.encode(top.to_table(name => if name == "a" { `12" pipe` } else { name }))
     == `{"labels":["12\" pipe","Other"],"series":[{"name":2027,"numbers":[-9000000000000000000,-18000000000000000000]}]}`
 }
+
+// Reads the JSON as a page would, without the table's own reader.
+fn expect_same<S: Json + Copy + Owned + Equal>(sheet: Table<S>) {
+  written = json.encode(sheet)
+  page = json.parse(written)
+  page.deny_unknown_names(["labels", "series"])
+  expect page.at("labels").list(f: label => label.text()) == sheet.labels
+  expect page.at("series").list(f: line => line.at("name").json())
+    == sheet.series.map(line => json.encode(line.name))
+  expect page.at("series").list(f: line => line.at("numbers").list(f: number => number.json()))
+    == sheet.series.map(line => line.numbers.map(number => "{number}"))
+  expect json.decode_strict<Table<S>>(written) == sheet
+}
+
+type Account = cash | bank(Text)
+
+test "any table's JSON says just what the table does" (
+  by_text: Table<Text>,
+  by_optional: Table<Int?>,
+  by_tuple: Table<(Account, Bool)>,
+  unnamed: Table<()>,
+) {
+  expect_same(by_text)
+  expect_same(by_optional)
+  expect_same(by_tuple)
+  expect_same(unnamed)
+}
