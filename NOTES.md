@@ -13,6 +13,7 @@ None.
 7. When I ask for a share of each series, every series is covered that far unless my ceiling was reached, with no more leaders than that takes. The sizes that it reports are those of my records.
 8. In a table, every series has just one number for each label, and its numbers add up to its total.
 9. No two labels in a table are the same.
+10. A table's JSON says just what the table does.
 
 These hold for every ranking, limit and ceiling, and in opened remainders too.
 
@@ -24,3 +25,4 @@ These hold for every ranking, limit and ceiling, and in opened remainders too.
 - No chart is refused for being too large.
 - Case is ignored by Unicode's full case folding, so "ß" is like "SS" and "ss". Two labels are also alike if they match by Turkish rules, as "Diğer" and "DİĞER" do, but "ı" isn't like "i".
 - Each table numbers its own repeated labels. So a Smith that was folded is plain "Smith" in the opened remainder, even if another was shown above, and "Smith (2)" may be a label that I gave a category which isn't shown here.
+- In a table's JSON, a series' name is written as `json` writes that value, and a name of none is null. A table can be read back from JSON too, whether or not its numbers are in quotes.

@@ -90,6 +90,35 @@ Two labels are alike if they differ only in case, in any alphabet, or in white s
 
 With no remainder, your function is called once for each shown category. With one, it's called once for every category of the first chart, starting with those shown here. If it fails for any, `to_table` fails in the same way. So a table with a remainder costs as much as labeling the whole first chart, however few it shows and however deep it is. If your function is slow, look the labels up once and keep them in a Map.
 
+## Sending a table to a page
+
+`json.encode` writes a table, by itself or inside a record of your own, whenever the series' names can be written as JSON. If their type contains itself, use `json.encode_deep`, as for any such value.
+
+```stet
+import charts/leaders
+import json
+
+fn main() {
+  visits: List<(Text, Int)> = [("Chrome", 60), ("Other", 20), ("Safari", 10)]
+  chart = leaders.summarize(
+    visits,
+    category: visit => visit.0,
+    series: _ => 2027,
+    amount: visit => visit.1,
+    limit: :count(1),
+  )
+
+  Console.print(json.encode(chart.to_table(browser => browser)))
+}
+```
+```text
+{"labels":["Chrome","Other (remainder)"],"series":[{"name":2027,"numbers":[60,30]}]}
+```
+
+The numbers have no quotes, and keep their signs and every digit. **A browser rounds numbers beyond 2^53** (9,007,199,254,740,992), of either sign, as it parses them.
+
+Write the table or one of its series, and not a bare `numbers` list. That's just a list of `i128`s, which `json` puts in quotes.
+
 ## Choosing the categories
 
 A category or a series can be any value that could be a Map's key and that you could copy and keep, such as a Text, a number, a tuple or your own variant. For a single series, pass `series: _ => ()`. Each of your functions is called once for each record. If one fails, `summarize` fails in the same way.
@@ -194,6 +223,7 @@ Only tested:
 - That each of your functions is called once for each record, or for each category that needs a label, and that a failure in one is passed on.
 - That the remainder's label is "Other" by default, and what's added to it if it's taken.
 - That a repeated label gets the lowest free number, and that 100,000 repeats are numbered within a few seconds.
+- That a table's JSON says just what the table does, which drawn tables with four types of name try.
 - That the default ranking is `:total`, and that a count or a share outside its range is refused.
 - That a category or a series can be of another type, which a few examples try.
 - That calls return without a panic. Every level of a chart, with its table, is compared with a plain model for up to 100 Int categories in 40 series. test/large.stet checks the leaders, every amount and the table of a chart and its first remainder, for up to two million records, 400,000 categories or 100,000 series.

@@ -3,6 +3,8 @@
 
 pub module
 
+import format
+import json { Json }
 import ./choice
 import ./labeling { are_alike, has_number }
 import ./leading
@@ -44,7 +46,7 @@ pub data Series<S> {
   shown_size: i128,
 }
 
-// A chart as drawing libraries and spreadsheets take it.
+// A chart as drawing libraries and spreadsheets take it. `json.encode` writes one for a page.
 pub data Table<S> {
   // The shown categories' labels, and then the remainder's if anything was folded.
   labels: List<Text>,
@@ -53,6 +55,27 @@ pub data Table<S> {
 
 // One series of a table. It has one number for each label, and they add up to its total.
 pub data TableSeries<S> { name: S, numbers: List<i128> }
+
+pub Table<S: Json + Copy> is Json
+
+// Left to itself, `json` would put each i128 in quotes, and a page would take it for text.
+pub TableSeries<S: Json + Copy> is Json {
+  fn put_to(self, edit out: json.Out, depth: format.Levels) {
+    numbers = @numbers.map(n => json.Number.of("{n}") else panic("an i128 is a JSON number"))
+    JsonSeries { name: @name, numbers }.put_to(edit out, depth)
+  }
+
+  fn get_from<I: format.Reader of json.In>(edit input: I, depth: format.Levels) -> TableSeries<S>? {
+    JsonSeries { name, numbers } = try JsonSeries<S, i128>.get_from(edit input, depth)
+    TableSeries { name, numbers }
+  }
+
+  // So that `json`'s rules for a name still apply, such as `encode_deep` for a type that nests.
+  fn features() -> format.Features { JsonSeries<S, i128>.features() }
+}
+
+data JsonSeries<S, N> { name: S, numbers: List<N> }
+JsonSeries<S: Json, N: Json> is Json { writes_null = true }
 
 pub type Chart<C: Key + Copy + Owned, S: Key + Copy + Owned> {
   // The categories to show, the leader first. The remainder is never among them.

@@ -47,7 +47,7 @@ fn expect_same<S: Json + Copy + Owned + Equal>(sheet: Table<S>) {
   expect json.decode_strict<Table<S>>(written) == sheet
 }
 
-type Account = cash | bank(Text)
+type Account is Json = cash | bank(Text)
 
 test "any table's JSON says just what the table does" (
   by_text: Table<Text>,
@@ -59,4 +59,25 @@ test "any table's JSON says just what the table does" (
   expect_same(by_optional)
   expect_same(by_tuple)
   expect_same(unnamed)
+}
+
+fn named<S: Key + Copy + Owned>(name: S) -> Table<S> {
+  leaders.summarize([5], _ => 0, _ => name, amount => amount, :count(1)).to_table(_ => "a")
+}
+
+type Region is Json = town(Text) | union(List<Region>)
+
+test "a name can be none, or of a type that nests" {
+  expect json.encode(named<Int?>(none)) == `{"labels":["a"],"series":[{"name":null,"numbers":[5]}]}`
+  expect json.encode_deep(named(Region.union([:town("Leeds")])))
+    == `{"labels":["a"],"series":[{"name":{"union":[{"town":"Leeds"}]},"numbers":[5]}]}`
+}
+
+test "a name that JSON can't hold still has a table" {
+  expect named(5s).series.map(line => line.name) == [5s]
+}
+
+test "a table that was saved with its numbers in quotes still opens" {
+  saved = `{"sheet":{"labels":["a","Other"],"series":[{"name":"X","numbers":["5","4"]}]}}`
+  expect json.decode<Reply>(saved).sheet == two_letters()
 }
