@@ -81,3 +81,18 @@ test "a table that was saved with its numbers in quotes still opens" {
   saved = `{"sheet":{"labels":["a","Other"],"series":[{"name":"X","numbers":["5","4"]}]}}`
   expect json.decode<Reply>(saved).sheet == two_letters()
 }
+
+test "a name that's left out is none, and one of the wrong type is refused" {
+  nameless = `{"labels":["a"],"series":[{"numbers":["5"]}]}`
+  expect json.decode<Table<Int?>>(nameless) == named<Int?>(none)
+  expect json.decode<Table<Int>>(nameless) fails json.Error { .. }
+  expect json.decode<Table<Int>>(two_letters_json) fails json.Error { .. }
+}
+
+data Shop { floor: Int }
+data ShopReply is Json { sheet: Table<Shop> }
+
+test "a name's type needs no line of its own inside the caller's record" {
+  reply = ShopReply { sheet: named(Shop { floor: 1 }) }
+  expect json.decode<ShopReply>(json.encode(reply)) == reply
+}
