@@ -18,7 +18,6 @@ None.
 These hold for every ranking, limit and ceiling, and in opened remainders too.
 
 ## Other rules
-- For a best showing, a series in which a category has no records counts as zero, just as the chart shows it.
 - A required category with no records loses ties to those that have some. Among themselves, such categories keep the order they were given in.
 - The limit is kept even if that leaves just one category in the remainder.
 - 100% of all the series together still folds trailing categories whose totals are zero or negative. 100% of each series only folds those whose size is zero in every series.

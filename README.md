@@ -88,7 +88,7 @@ The remainder's label is "Other" unless you pass `remainder_label`. " (remainder
 
 Two labels are alike if they differ only in case, in any alphabet, or in white space at either end. So "OTHER" and "Other " count as "Other", though no label is trimmed or has its case changed. No other likeness is caught, such as a missing accent, an accent typed as a separate character, an invisible character or a look-alike letter from another alphabet.
 
-With no remainder, your function is called once for each shown category. With one, it's called once for every category of the first chart, starting with those shown here. If it fails for any, `to_table` fails in the same way. So a table with a remainder costs as much as labeling the whole first chart, however few it shows and however deep it is. If your function is slow, look the labels up once and keep them in a Map.
+With no remainder, your function is called once for each shown category. With one, it's called once for every category of the first chart, starting with those shown here. If it fails for any, `to_table` fails in the same way. So a table with a remainder costs as much as labeling the whole first chart, however few it shows and however deep it is: up to about 1 s for a million categories, plus the time in your function. If your function is slow, look the labels up once and keep them in a Map.
 
 ## Sending a table to a page
 
@@ -130,7 +130,7 @@ A category or a series can be any value that could be a Map's key and that you c
 | `limit: :percent_of_each(80)` | The fewest leaders that cover 80% of every series' size, and at least one. It's best paired with `:best_share`, since no leader is skipped, and by total it may take many categories to reach a small series' favorite. |
 | `limit: :percent_with_ceiling(80, at_most: 8)`, `limit: :percent_of_each_with_ceiling(80, at_most: 8)` | Either share, but leaders also stop at eight categories if that comes first. The ceiling is at least 1. |
 | `rank_by: :total` | Leaders by their sum over all the series. This is the default. |
-| `rank_by: :best_showing` | Leaders by their largest amount in any one series, and then by their total. |
+| `rank_by: :best_showing` | Leaders by their largest amount in any one series, and then by their total. A category with no records in a series counts as zero there. That beats any negative amount, so costs are better ranked by `:best_share`. |
 | `rank_by: :best_share` | Leaders by their largest share of any one series, and then by their total, with its sign. Shares are compared exactly. |
 | `required: ["juice"]` | These are always shown, with zeros if they have no records. They count toward the limit and its ceiling, and are all shown even if that goes over it. |
 
@@ -197,7 +197,7 @@ The ceiling left the costs short of 80%. Without it, the wages would be shown to
 
 In a chart, the remainder is a field and has no name, so it can't clash with a real category called "Other". Sums are `i128`s, which no list of records is long enough to overflow. `Int.of(sum)` or `F64(sum)` converts one.
 
-Two million records in 60 categories take about 0.1 s, and a million in over 400,000 categories about 1 s, by any ranking and limit. A chart holds a 16-byte number for each shown category in each series, and its table holds them again. So with very many of both, give a share a ceiling: covering each of 100,000 series could take 100,000 categories, and 160 GB. Each `expand` copies the remainder and ranks it again, so opening 40,000 categories ten at a time takes about 10 s, and twice as many take four times as long. To list a long tail, open it once with a large limit.
+Two million records in 60 categories take about 0.1 s, and a million in over 400,000 categories about 1 s, by any ranking and limit. A chart and its opened remainders share one list of all its categories. A chart holds a 16-byte number for each shown category in each series, and its table holds them again. So with very many of both, give a share a ceiling: covering each of 100,000 series could take 100,000 categories, and 160 GB. Each `expand` copies the remainder and ranks it again, so opening 40,000 categories ten at a time takes about 10 s, and twice as many take four times as long. To list a long tail, open it once with a large limit.
 
 ## What's proved
 
@@ -213,7 +213,7 @@ For any records, limit, ranking and required categories:
 - An opened remainder shows its own leaders in the same way, at any depth, by the limit and ranking that you pass or that it keeps. Its sizes and shares are those of just the folded categories.
 - In the table of any chart or opened remainder, every series has just one number for each label, and they add up to its total. The categories, the series and the amounts are the chart's, in its order. The remainder comes last if anything was folded, and is left out otherwise.
 - No two labels in a table are the same. A shown category has the label that you gave it, unless an earlier one was given that too. Then it has a number after it, and isn't a label that you gave any shown category.
-- In a table at any depth, the remainder's label is unlike the table's others, and unlike that of every category that has a record or was required in the first chart. It's the one that you asked for, unless that's like one of those. Which labels count as alike is only tested, beyond those that are equal once Unicode's trimming and case folding are applied.
+- In a table at any depth, the remainder's label is unlike the table's others, and unlike that of every category that has a record or was required in the first chart. It's the one that you asked for, unless that's like one of those. Labels that are equal after Unicode's trimming and case folding count as alike.
 
 The claims are on `Chart`, `summarize`, `expand` and `to_table` in leaders.stet. proved.stet also says the main rules from a reader's side, straight from the records.
 
@@ -222,6 +222,7 @@ The proofs are for categories of Text and series of Int. Those about charts, but
 Only tested:
 - That each of your functions is called once for each record, or for each category that needs a label, and that a failure in one is passed on.
 - That the remainder's label is "Other" by default, and what's added to it if it's taken.
+- That those rules, with the Turkish ones, make every character like its other cases, and ignore every kind of white space.
 - That a repeated label gets the lowest free number, and that 100,000 repeats are numbered within a few seconds.
 - That a table's JSON says just what the table does, which drawn tables with four types of name try.
 - That the default ranking is `:total`, and that a count or a share outside its range is refused.
