@@ -78,6 +78,8 @@ fn turkish_gist(label: Str) -> Text {
   claim result.size >= closers(label)
 
   dotless = label.replace("I", "ı")
+
+  // Neither replacement touches a parenthesis.
   proof replacing_keeps_closers(label, "I", "ı")
   proof replacing_keeps_closers(dotless, "İ", "i")
   gist(dotless.replace("İ", "i"))
@@ -116,17 +118,11 @@ proof fn replacing_keeps_closers(label: Str, part: Str, by: Str) {
   claim closers(label.bytes.replace(part, by)) == closers(label)
 
   closers_are_chars(part)
-  closers_are_chars(by)
-  closers_are_chars(label)
-  utf8_replaced(label, part, by)
-  closers_are_chars(label.bytes.replace(part, by))
   utf8_chars_replaced(label, part, by, c => c == ')')
 }
 
 proof fn folding_keeps_closers(chars: [Int]) {
   claim unicode.fold_full_spec(chars).size >= chars.count(c => c == ')')
-
-  prove unicode.fold_full_spec([')']).size >= 1
 
   if chars.size > 0 { folding_keeps_closers(chars[1..]) }
 }
