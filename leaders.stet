@@ -104,8 +104,8 @@ pub type Chart<C: Key + Copy + Owned, S: Key + Copy + Owned> {
   rest: Tally<C, S>,
   limit: Limit,
   rank_by: Ranking,
-  // Every category of the chart as it was first made. Its opened remainders share the list.
-  original: Frozen<List<C>>,
+  // The categories that are shown at each level above this one. Deeper levels share the lists.
+  above: List<Frozen<List<C>>>,
   // What the chart was chosen from, with both the shown and the folded categories.
   whole: ProofOnly<Tally<C, S>>,
 }
@@ -209,7 +209,9 @@ pub spec fn Chart.fits_limit(self, limit: Limit, required: [C]) -> Bool {
 }
 
 // For claims: every category of the chart as it was first made, before any remainder was opened.
-pub spec fn Chart.original_categories(self) -> [C] { @original.value }
+pub spec fn Chart.original_categories(self) -> [C] {
+  @categories + @folded + @above.flat_map(level => level.value)
+}
 
 // For claims: the limit that `expand` keeps.
 pub spec fn Chart.kept_limit(self) -> Limit { @limit }
@@ -399,8 +401,7 @@ pub fn summarize<R, C: Key + Copy + Owned, S: Key + Copy + Owned, E>(
     tally.include(wanted)
   }
 
-  original = Frozen.of(tally.rows.keys())
-  chart_of(tally, limit, rank_by, required, original)
+  chart_of(tally, limit, rank_by, required, above: [])
 }
 
 // For claims: the items without their repeats, in the order that they first come.
@@ -486,10 +487,15 @@ pub fn Chart.expand(
     }
   }
 
-  claim if result is some(inner) { inner.original_categories() == @original_categories() }
+  claim if result is some(inner) {
+    every c: C {
+      inner.original_categories().has(c) == @original_categories().has(c)
+    }
+  }
 
   if not @has_remainder() { return none }
-  chart_of(copy @rest, limit else @limit, rank_by else @rank_by, required, @original)
+  above = (copy @above) + [Frozen.of(copy @categories)]
+  chart_of(copy @rest, limit else @limit, rank_by else @rank_by, required, above)
 }
 
 // Gives the chart as a table, in the same order, with the remainder last if anything was folded.
@@ -558,8 +564,7 @@ pub fn Chart.to_table<C: Key + Copy + Owned, S: Key + Copy + Owned, E>(
 
   var labels = labeling.numbered(@categories.map(c => label(c)))
   if @has_remainder() {
-    in_table = Set.of(@categories)
-    elsewhere = @original.value.filter(c => not in_table.has(c)).map(c => label(c))
+    elsewhere = (@folded + @above.flat_map(level => level.value)).map(c => label(c))
     labels.push(labeling.for_remainder(remainder_label, labels + elsewhere))
   }
 
@@ -576,7 +581,7 @@ fn chart_of<C: Key + Copy + Owned, S: Key + Copy + Owned>(
   limit: Limit,
   rank_by: Ranking,
   required: [C],
-  take original: Frozen<List<C>>,
+  take above: List<Frozen<List<C>>>,
 ) -> Chart<C, S> {
   claim is_permutation(result.categories + result.folded, (old tally).rows.keys())
   claim every c in required { (old tally).rows.has(c) == result.categories.has(c) }
@@ -589,7 +594,7 @@ fn chart_of<C: Key + Copy + Owned, S: Key + Copy + Owned>(
 
   claim every c in result.folded { identical(result.rest.rows.get(c), (old tally).rows.get(c)) }
   claim identical(result.whole, old tally)
-  claim result.original_categories() == (old original).value
+  claim identical(result.above, old above)
   claim result.follows_ranking(rank_by, required) and result.rank_by == rank_by
   claim result.fits_limit(limit, required) and result.limit == limit
 
@@ -612,7 +617,7 @@ fn chart_of<C: Key + Copy + Owned, S: Key + Copy + Owned>(
     rest: tally,
     limit,
     rank_by,
-    original,
+    above,
     whole: proof_only(old tally),
   }
 }

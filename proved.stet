@@ -284,6 +284,11 @@ pub fn remainder_label_at_any_depth(
 
   var chart = summarize_any(records, limit, rank_by, required)
   for opening in openings {
+    invariant every c: Text {
+      chart.original_categories().has(c)
+        == (required.has(c) or records.any(record => record.category == c))
+    }
+
     chart = try chart.expand(opening.limit, opening.rank_by, opening.required)
   }
 
