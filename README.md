@@ -213,7 +213,7 @@ For any records, limit, ranking and required categories:
 - An opened remainder shows its own leaders in the same way, at any depth, by the limit and ranking that you pass or that it keeps. Its sizes and shares are those of just the folded categories.
 - In the table of any chart or opened remainder, every series has just one number for each label, and they add up to its total. The categories, the series and the amounts are the chart's, in its order. The remainder comes last if anything was folded, and is left out otherwise.
 - No two labels in a table are the same. A shown category has the label that you gave it, unless an earlier one was given that too. Then it has a number after it, and isn't a label that you gave any shown category.
-- In a table at any depth, the remainder's label is unlike the table's others, and unlike that of every category that has a record or was required in the first chart. It's the one that you asked for, unless that's like one of those. Labels that are equal after Unicode's trimming and case folding count as alike.
+- In a table at any depth, the remainder's label is unlike the table's others, and unlike that of every category that has a record or was required in the first chart. It's the one that you asked for, unless that's like one of those. In these proofs, "alike" means equal after the `unicode` package's trimming and case folding, by the default rules or the Turkish ones.
 
 The claims are on `Chart`, `summarize`, `expand` and `to_table` in leaders.stet. proved.stet also says the main rules from a reader's side, straight from the records.
 
@@ -222,7 +222,7 @@ The proofs are for categories of Text and series of Int. Those about charts, but
 Only tested:
 - That each of your functions is called once for each record, or for each category that needs a label, and that a failure in one is passed on.
 - That the remainder's label is "Other" by default, and what's added to it if it's taken.
-- That those rules, with the Turkish ones, make every character like its other cases, and ignore every kind of white space.
+- That this trimming and folding make every character like its other cases, ignore every kind of white space, and catch no other likeness.
 - That a repeated label gets the lowest free number, and that 100,000 repeats are numbered within a few seconds.
 - That a table's JSON says just what the table does, which drawn tables with four types of name try.
 - That the default ranking is `:total`, and that a count or a share outside its range is refused.
