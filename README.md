@@ -134,7 +134,7 @@ A category or a series can be any value that could be a Map's key and that you c
 | `rank_by: :best_share` | Leaders by their largest share of any one series, and then by their total, with its sign. Shares are compared exactly. |
 | `required: ["juice"]` | These are always shown, with zeros if they have no records. They count toward the limit and its ceiling, and are all shown even if that goes over it. |
 
-Categories are listed in rank order, whether they're required or not. A tie goes to the one that comes first in the records. Amounts may be negative, and by total or best showing they then rank below zero. A category whose total is negative is left out when a share of all the series together is worked out.
+Categories are listed in rank order, whether they're required or not. A tie goes to the one that comes first in the records. Amounts may be negative, and by total or best showing they then rank below zero. A category whose total is negative is left out when a share of all the series together is worked out, so even 100% folds trailing categories whose totals are zero or negative. 100% of each series only folds those whose size is zero in every series.
 
 To check a limit that a user typed, call `leaders.Count.of(n)` or `leaders.Percent.of(try leaders.Hundredths.read(text))`. Each is none if it's out of range, and a share is also none if it needs more than two decimal places.
 
@@ -197,7 +197,7 @@ The ceiling left the costs short of 80%. Without it, the wages would be shown to
 
 In a chart, the remainder is a field and has no name, so it can't clash with a real category called "Other". Sums are `i128`s, which no list of records is long enough to overflow. `Int.of(sum)` or `F64(sum)` converts one.
 
-Two million records in 60 categories take about 0.1 s, and a million in over 400,000 categories about 1 s, by any ranking and limit. A chart holds a 16-byte number for each shown category in each series, and its table holds them again. So with very many of both, give a share a ceiling: covering each of 100,000 series could take 100,000 categories, and 160 GB. Each `expand` copies the shown categories and the remainder, and ranks the remainder again, so opening 40,000 categories ten at a time takes about 10 s, and twice as many take four times as long. To list a long tail, open it once with a large limit.
+No chart is refused for being too large. Two million records in 60 categories take about 0.1 s, and a million in over 400,000 categories about 1 s, by any ranking and limit. A chart holds a 16-byte number for each shown category in each series, and its table holds them again. So with very many of both, give a share a ceiling: covering each of 100,000 series could take 100,000 categories, and 160 GB. Each `expand` copies the shown categories and the remainder, and ranks the remainder again, so opening 40,000 categories ten at a time takes about 10 s, and twice as many take four times as long. To list a long tail, open it once with a large limit.
 
 ## What's proved
 
