@@ -1,5 +1,7 @@
+// Ranking by best share.
+
 import leaders { Series }
-import ./sales { accounts, chart, markets, opened, sale }
+import ./helpers { accounts, chart, markets, opened, sale }
 
 test "a small series' favorite beats a large series' runner-up" {
   top = chart(markets(), :count(2), :best_share)

@@ -1,4 +1,6 @@
-import ./sales { chart, drinks, sale }
+// Ranking by best showing.
+
+import ./helpers { chart, drinks, sale }
 
 test "a peak in one series beats a larger total" {
   top = chart(drinks(), :count(1), :best_showing)

@@ -64,3 +64,18 @@ test "a failure in any function is passed on, and ends the calls" {
     expect calls.all(record => record <= bad.record and calls.count(other => other == record) == 1)
   }
 }
+
+data NotANumber { text: Text }
+
+fn read_units(text: Str) -> Int { text.to_int() else fail NotANumber { text } }
+
+test "a failure in the caller's function is passed on" {
+  cells: List<Text> = ["1", "two", "three"]
+  expect leaders.summarize(
+    cells,
+    cell => cell.size,
+    _ => (),
+    cell => read_units(cell),
+    :count(1),
+  ) fails NotANumber { text: "two" }
+}

@@ -1,5 +1,7 @@
+// A share with a ceiling.
+
 import leaders { Limit }
-import ./sales { Sale, chart, markets, opened, sale }
+import ./helpers { Sale, chart, markets, opened, sale }
 
 fn steps() -> List<Sale> {
   [sale("a", "x", 40), sale("b", "x", 30), sale("c", "x", 20), sale("d", "x", 10)]

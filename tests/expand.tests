@@ -1,5 +1,7 @@
+// Opening a remainder.
+
 import leaders { Series }
-import ./sales { chart, drinks, opened, sale }
+import ./helpers { chart, drinks, opened, sale }
 
 test "the remainder opens as a chart with the same limit" {
   inner = opened(chart(drinks(), :count(1)).expand())

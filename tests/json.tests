@@ -2,7 +2,7 @@
 
 import json { Json }
 import leaders { Table }
-import ./sales { chart, sale }
+import ./helpers { chart, sale }
 
 data Reply is Json { sheet: Table<Text> }
 

@@ -1,7 +1,7 @@
 // A reader only has the labels to tell a table's categories and its remainder apart.
 
 import leaders { Chart, Table, TableSeries }
-import ./sales { chart, opened, sale }
+import ./helpers { chart, opened, sale }
 
 data Unlabeled { category: Text }
 

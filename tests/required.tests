@@ -1,4 +1,6 @@
-import ./sales { chart, drinks, sale }
+// Categories that must be shown.
+
+import ./helpers { chart, drinks, sale }
 
 test "a required category takes the place of the last leader" {
   top = chart(drinks(), :count(2), required: ["juice"])

@@ -1,5 +1,7 @@
+// A limit by a share of all the series together.
+
 import leaders { Hundredths, Percent }
-import ./sales { chart, drinks, sale }
+import ./helpers { chart, drinks, sale }
 
 test "a share takes the fewest leaders that cover it" {
   expect chart(drinks(), :percent(0.01)).categories == ["tea"]

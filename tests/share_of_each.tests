@@ -1,5 +1,7 @@
+// A limit by a share of each series.
+
 import leaders { Series }
-import ./sales { accounts, chart, drinks, markets, opened, sale }
+import ./helpers { accounts, chart, drinks, markets, opened, sale }
 
 test "a share of each series takes the fewest leaders that cover them all" {
   expect chart(markets(), :percent_of_each(90), :best_share).categories == ["c", "a"]

@@ -1,5 +1,5 @@
 import leaders { Table, TableSeries }
-import ./sales { Sale, chart, opened, sale }
+import ./helpers { Sale, chart, opened, sale }
 
 data Unlabeled { product: Text }
 

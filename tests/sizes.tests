@@ -1,5 +1,7 @@
+// Each series' `size` and `shown_size`.
+
 import leaders { Series }
-import ./sales { accounts, chart, opened, sale }
+import ./helpers { accounts, chart, opened, sale }
 
 test "a series gives its size even if none of it is shown" {
   top = chart(accounts(), :count(2))

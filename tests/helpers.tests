@@ -1,4 +1,4 @@
-// The records that the examples share.
+// The records and helpers that several subjects share. There are no tests here.
 
 import leaders { Chart, Limit, Ranking }
 
