@@ -1,6 +1,8 @@
-// A caller's function may be slow, or have effects, so it matters how often it's called.
+// The calls that `summarize` and `to_table` make to a caller's functions, and their failures. Such
+// a function may be slow, or have effects, so it matters how often it's called.
 
-import leaders { Limit, Ranking }
+import leaders { Limit, Ranking, Table }
+import ./helpers { chart, letters, line, opened, shops }
 
 type Field = category | series | amount
 
@@ -78,4 +80,41 @@ test "a failure in the caller's function is passed on" {
     cell => read_units(cell),
     :count(1),
   ) fails NotANumber { text: "two" }
+}
+
+data Unlabeled { category: Text }
+
+// Notes the call, and fails for one category.
+fn label_unless(edit calls: List<Text>, category: Str, bad: Str) -> Text {
+  calls.push(category)
+  if category == bad { fail Unlabeled { category } }
+  category
+}
+
+test "each category is labeled once, and the shown ones come first" {
+  var calls = List<Text>()
+  _ = chart(shops(), :count(3)).to_table(category => label_unless(edit calls, category, "milk"))
+  expect calls == ["tea", "coffee", "cocoa", "juice"]
+}
+
+test "a failure to label is passed on, and ends the calls" {
+  top = chart(shops(), :count(3))
+  var calls = List<Text>()
+  expect top.to_table(category => label_unless(edit calls, category, "coffee")) fails Unlabeled {
+    category: "coffee",
+  }
+
+  expect calls == ["tea", "coffee"]
+}
+
+test "a failure to label a category that isn't shown only matters if there's a remainder" {
+  var calls = List<Text>()
+  expect chart(letters(), :count(1))
+    .to_table(name => label_unless(edit calls, name, "c")) fails Unlabeled { category: "c" }
+  expect opened(chart(letters(), :count(1)).expand())
+    .to_table(name => label_unless(edit calls, name, "a")) fails Unlabeled { category: "a" }
+
+  expect opened(chart(letters(), :count(2)).expand())
+      .to_table(name => label_unless(edit calls, name, "a"))
+    == Table { labels: ["c"], series: [line("X", [3])] }
 }

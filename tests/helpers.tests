@@ -1,10 +1,17 @@
 // The records and helpers that several subjects share. There are no tests here.
 
-import leaders { Chart, Limit, Ranking }
+import leaders { Chart, Limit, Ranking, TableSeries }
 
 pub data Sale { product: Text, shop: Text, units: Int }
 
 pub fn sale(product: Str, shop: Str, units: Int) -> Sale { Sale { product, shop, units } }
+
+// Sales that are all in the series X.
+pub fn one_series(amounts: [(Text, Int)]) -> List<Sale> {
+  amounts.map(((product, units)) => sale(product, "X", units))
+}
+
+pub fn letters() -> List<Sale> { one_series([("a", 9), ("b", 4), ("c", 3)]) }
 
 // Tea sells 50 in all, coffee 30, cocoa 15 and juice 5.
 pub fn drinks() -> List<Sale> {
@@ -16,6 +23,17 @@ pub fn drinks() -> List<Sale> {
     sale("tea", "south", 25),
     sale("cocoa", "south", 8),
     sale("tea", "north", 5),
+  ]
+}
+
+// North has no coffee, and South has no cocoa or juice.
+pub fn shops() -> List<Sale> {
+  [
+    sale("tea", "North", 25),
+    sale("cocoa", "North", 15),
+    sale("juice", "North", 5),
+    sale("tea", "South", 25),
+    sale("coffee", "South", 30),
   ]
 }
 
@@ -55,4 +73,9 @@ pub fn chart(
     rank_by,
     required,
   )
+}
+
+// One series of an expected table.
+pub fn line(name: Str, take numbers: List<i128>) -> TableSeries<Text> {
+  TableSeries { name, numbers }
 }

@@ -1,58 +1,58 @@
-// A reader only has the labels to tell a table's categories and its remainder apart.
+// A reader only has the labels to tell a table's categories and its remainder apart. These are
+// examples of labels that clash, and label_model.tests tries many more.
 
-import leaders { Chart, Table, TableSeries }
-import ./helpers { chart, opened, sale }
+import leaders { Chart, Table }
+import ./helpers { Sale, chart, letters, line, one_series, opened, sale, shops }
 
-data Unlabeled { category: Text }
-
-const browsers: List<(Text, Int)> = [
-  ("Chrome", 60),
-  ("Other", 20),
-  ("Safari", 10),
-  ("Edge", 5),
-  ("Opera", 2),
-]
-
-const letters: List<(Text, Int)> = [("a", 9), ("b", 4), ("c", 3)]
-
-fn top(amounts: [(Text, Int)], count: Int) -> Chart<Text, Text> {
-  chart(amounts.map(((category, amount)) => sale(category, "X", amount)), :count(count))
+fn browsers() -> List<Sale> {
+  one_series([("Chrome", 60), ("Other", 20), ("Safari", 10), ("Edge", 5), ("Opera", 2)])
 }
 
-fn sheet(take labels: List<Text>, take numbers: List<i128>) -> Table<Text> {
-  Table { labels, series: [TableSeries { name: "X", numbers }] }
+test "the remainder never has the label of a shown category" {
+  sales = [sale("Other", "x", 9), sale("Other (remainder)", "x", 4), sale("c", "x", 1)]
+  expect chart(sales, :count(1)).to_table(product => product)
+    == Table { labels: ["Other", "Other (remainder) (remainder)"], series: [line("x", [9, 5])] }
+  expect chart(sales, :count(2)).to_table(product => product).labels
+    == ["Other", "Other (remainder)", "Other (remainder) (remainder)"]
 }
 
-fn label_unless(category: Str, bad: Str) -> Text {
-  if category == bad { fail Unlabeled { category } }
-  category
+test "that goes for the caller's own labels too" {
+  top = chart(shops(), :count(1))
+  expect top.to_table(product => product, "tea").labels == ["tea", "tea (remainder)"]
+  expect top.to_table(_ => "Other").labels == ["Other", "Other (remainder)"]
+}
+
+test "a category called Other changes nothing unless a remainder would have its label" {
+  sales = [sale("a", "x", 9), sale("Other", "x", 4), sale("c", "x", 1)]
+  expect chart(sales, :count(1)).to_table(product => product).labels == ["a", "Other (remainder)"]
+  expect chart(sales, :count(3)).to_table(product => product).labels == ["a", "Other", "c"]
+
+  top = chart(sales, :count(2))
+  expect top.to_table(product => product, "Rest").labels == ["a", "Other", "Rest"]
+  expect top.to_table(product => product.lower_ascii()).labels
+    == ["a", "other", "Other (remainder)"]
 }
 
 test "the remainder doesn't take a folded category's label" {
-  expect top(browsers, 1).to_table(name => name) == sheet(["Chrome", "Other (remainder)"], [60, 37])
-  expect top(browsers, 1).to_table(name => name, "Rest").labels == ["Chrome", "Rest"]
-  expect top(browsers, 5).to_table(name => name).labels
+  expect chart(browsers(), :count(1)).to_table(name => name)
+    == Table { labels: ["Chrome", "Other (remainder)"], series: [line("X", [60, 37])] }
+  expect chart(browsers(), :count(1)).to_table(name => name, "Rest").labels == ["Chrome", "Rest"]
+  expect chart(browsers(), :count(5)).to_table(name => name).labels
     == ["Chrome", "Other", "Safari", "Edge", "Opera"]
 }
 
 test "the remainder doesn't take the label of a category that's shown at any level above" {
-  first = top(browsers, 2)
+  first = chart(browsers(), :count(2))
   second = opened(first.expand(:count(1)))
   third = opened(second.expand())
   expect first.to_table(name => name)
-    == sheet(["Chrome", "Other", "Other (remainder)"], [60, 20, 17])
-  expect second.to_table(name => name) == sheet(["Safari", "Other (remainder)"], [10, 7])
-  expect third.to_table(name => name) == sheet(["Edge", "Other (remainder)"], [5, 2])
-  expect opened(third.expand()).to_table(name => name) == sheet(["Opera"], [2])
-}
-
-test "a failure to label a category that isn't shown only matters if there's a remainder" {
-  expect top(letters, 1).to_table(name => label_unless(name, "c")) fails Unlabeled { category: "c" }
-  expect opened(top(letters, 1).expand())
-    .to_table(name => label_unless(name, "a")) fails Unlabeled { category: "a" }
-
-  expect opened(top(letters, 2).expand()).to_table(name => label_unless(name, "a"))
-    == sheet(["c"], [3])
+    == Table { labels: ["Chrome", "Other", "Other (remainder)"], series: [line("X", [60, 20, 17])] }
+  expect second.to_table(name => name)
+    == Table { labels: ["Safari", "Other (remainder)"], series: [line("X", [10, 7])] }
+  expect third.to_table(name => name)
+    == Table { labels: ["Edge", "Other (remainder)"], series: [line("X", [5, 2])] }
+  expect opened(third.expand()).to_table(name => name)
+    == Table { labels: ["Opera"], series: [line("X", [2])] }
 }
 
 // The labels of a table in which some categories have been given labels of their own.
@@ -62,7 +62,7 @@ fn relabeled(chart: Chart<Text, Text>, own: [(Text, Text)], wanted: Str = "Other
 }
 
 test "the remainder's label doesn't differ from a category's in just case or white space" {
-  first = top(letters, 1)
+  first = chart(letters(), :count(1))
   expect relabeled(first, [("a", "OTHER")]) == ["OTHER", "Other (remainder)"]
   expect relabeled(first, [("a", "Other ")]) == ["Other ", "Other (remainder)"]
   expect relabeled(first, [("a", "Others")]) == ["Others", "Other"]
@@ -81,7 +81,8 @@ test "that goes for any alphabet and any white space, and neither label is tidie
     ("\u{a0}Other\u{3000}", "\tOTHER\n"),
     (" ", ""),
   )
-  expect relabeled(top(letters, 1), [("a", real)], wanted) == [real, "{wanted} (remainder)"]
+  expect relabeled(chart(letters(), :count(1)), [("a", real)], wanted)
+    == [real, "{wanted} (remainder)"]
 }
 
 test "no other likeness counts" {
@@ -93,24 +94,38 @@ test "no other likeness counts" {
     ("\u{41e}ther", "Other"),
     ("kır", "kir"),
   )
-  expect relabeled(top(letters, 1), [("a", real)], wanted) == [real, wanted]
+  expect relabeled(chart(letters(), :count(1)), [("a", real)], wanted) == [real, wanted]
 }
 
-const people: List<(Text, Int)> = [("p", 9), ("q", 4), ("r", 3), ("s", 2), ("t", 1)]
+fn people() -> List<Sale> {
+  one_series([("p", 9), ("q", 4), ("r", 3), ("s", 2), ("t", 1)])
+}
+
 const smiths: List<(Text, Text)> = [("p", "Smith"), ("q", "Smith")]
 
 test "a later category with the same label is numbered" {
-  expect top(people, 2).to_table(_ => "Smith") == sheet(["Smith", "Smith (2)", "Other"], [9, 4, 6])
-  expect relabeled(top(people, 2), smiths) == ["Smith", "Smith (2)", "Other"]
+  expect chart(people(), :count(2)).to_table(_ => "Smith")
+    == Table { labels: ["Smith", "Smith (2)", "Other"], series: [line("X", [9, 4, 6])] }
+  expect relabeled(chart(people(), :count(2)), smiths) == ["Smith", "Smith (2)", "Other"]
+}
+
+test "categories with the same label stay apart" {
+  expect chart(shops(), :count(2)).to_table(_ => "drink") == Table {
+    labels: ["drink", "drink (2)", "Other"],
+    series: [line("North", [25, 0, 20]), line("South", [25, 30, 0])],
+  }
 }
 
 test "the remainder's label is unlike a numbered one" {
   wanted = each("Smith (2)", "SMITH (2) ")
-  expect relabeled(top(people, 2), smiths, wanted) == ["Smith", "Smith (2)", "{wanted} (remainder)"]
+  expect relabeled(chart(people(), :count(2)), smiths, wanted)
+    == ["Smith", "Smith (2)", "{wanted} (remainder)"]
 }
 
 test "numbering skips the caller's own labels, and compares them exactly" {
   own = Map.of_pairs(smiths + [("r", "Smith (2)"), ("s", "smith")])
-  expect top(people, 4).to_table(name => own.get(name) else name)
-    == sheet(["Smith", "Smith (3)", "Smith (2)", "smith", "Other"], [9, 4, 3, 2, 1])
+  expect chart(people(), :count(4)).to_table(name => own.get(name) else name) == Table {
+    labels: ["Smith", "Smith (3)", "Smith (2)", "smith", "Other"],
+    series: [line("X", [9, 4, 3, 2, 1])],
+  }
 }
