@@ -118,3 +118,12 @@ test "a failure to label a category that isn't shown only matters if there's a r
       .to_table(name => label_unless(edit calls, name, "a"))
     == Table { labels: ["c"], series: [line("X", [3])] }
 }
+
+test "if no category can be labeled, an opened remainder fails for the first that it shows" {
+  inner = opened(chart(letters(), :count(1)).expand())
+  var calls = List<Text>()
+  expect inner.categories == ["b"]
+  expect inner.to_table(name => label_unless(edit calls, name, name)) fails Unlabeled {
+    category: "b",
+  }
+}

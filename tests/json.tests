@@ -2,7 +2,7 @@
 
 import json { Json }
 import leaders { Table }
-import ./helpers { chart, sale }
+import ./helpers { chart, line, opened, sale }
 
 data Reply is Json { sheet: Table<Text> }
 
@@ -34,16 +34,30 @@ test "numbers keep their signs and every digit, and a series can be a number" {
     == `{"labels":["12\" pipe","Other"],"series":[{"name":2027,"numbers":[-9000000000000000000,-18000000000000000000]}]}`
 }
 
+test "every series is written, for a chart and for its opened remainder" {
+  sales = [
+    sale("fees", "Income", 70),
+    sale("rent", "Costs", -90),
+    sale("tea", "Costs", -6),
+    sale("pens", "Costs", -4),
+  ]
+  top = chart(sales, :percent_of_each(90), :best_share)
+  expect json.encode(top.to_table(name => name))
+    == `{"labels":["fees","rent","Other"],"series":[{"name":"Income","numbers":[70,0,0]},{"name":"Costs","numbers":[0,-90,-10]}]}`
+  expect json.encode(opened(top.expand(:count(1))).to_table(name => name))
+    == `{"labels":["tea","Other"],"series":[{"name":"Income","numbers":[0,0]},{"name":"Costs","numbers":[-6,-4]}]}`
+}
+
 // Reads the JSON as a page would, without the table's own reader.
 fn expect_same<S: Json + Copy + Owned + Equal>(sheet: Table<S>) {
   written = json.encode(sheet)
   page = json.parse(written)
   page.deny_unknown_names(["labels", "series"])
   expect page.at("labels").list(f: label => label.text()) == sheet.labels
-  expect page.at("series").list(f: line => line.at("name").json())
-    == sheet.series.map(line => json.encode(line.name))
-  expect page.at("series").list(f: line => line.at("numbers").list(f: number => number.json()))
-    == sheet.series.map(line => line.numbers.map(number => "{number}"))
+  expect page.at("series").list(f: series => series.at("name").json())
+    == sheet.series.map(series => json.encode(series.name))
+  expect page.at("series").list(f: series => series.at("numbers").list(f: number => number.json()))
+    == sheet.series.map(series => series.numbers.map(number => "{number}"))
   expect json.decode_strict<Table<S>>(written) == sheet
 }
 
@@ -74,12 +88,23 @@ test "a name can be none, or of a type that nests" {
 }
 
 test "a name that JSON can't hold still has a table" {
-  expect named(5s).series.map(line => line.name) == [5s]
+  expect named(5s).series.map(series => series.name) == [5s]
 }
 
 test "a table that was saved with its numbers in quotes still opens" {
   saved = `{"sheet":{"labels":["a","Other"],"series":[{"name":"X","numbers":["5","4"]}]}}`
   expect json.decode<Reply>(saved).sheet == two_letters()
+}
+
+test "a series' fields are read in any order, and its numbers have to be there and whole" {
+  expect json.decode<Table<Text>>(`{"labels":["a","b"],"series":[{"numbers":["5",-4],"name":"X"}]}`)
+    == Table { labels: ["a", "b"], series: [line("X", [5, -4])] }
+
+  bad = each(
+    `{"labels":["a"],"series":[{"name":"X","numbers":[5.5]}]}`,
+    `{"labels":["a"],"series":[{"name":"X"}]}`,
+  )
+  expect json.decode<Table<Text>>(bad) fails json.Error { .. }
 }
 
 test "a name that's left out is none, and one of the wrong type is refused" {

@@ -55,6 +55,13 @@ test "the remainder doesn't take the label of a category that's shown at any lev
     == Table { labels: ["Opera"], series: [line("X", [2])] }
 }
 
+test "a required category's label is taken, but not if it was only required on opening" {
+  expect chart(letters(), :count(2), required: ["Other"]).to_table(name => name)
+    == Table { labels: ["a", "Other", "Other (remainder)"], series: [line("X", [9, 0, 7])] }
+  expect opened(chart(letters(), :count(1)).expand(required: ["Other"])).to_table(name => name)
+    == Table { labels: ["b", "Other"], series: [line("X", [4, 3])] }
+}
+
 // The labels of a table in which some categories have been given labels of their own.
 fn relabeled(chart: Chart<Text, Text>, own: [(Text, Text)], wanted: Str = "Other") -> List<Text> {
   labels = Map.of_pairs(own.list())
@@ -128,4 +135,17 @@ test "numbering skips the caller's own labels, and compares them exactly" {
     labels: ["Smith", "Smith (3)", "Smith (2)", "smith", "Other"],
     series: [line("X", [9, 4, 3, 2, 1])],
   }
+}
+
+test "each table numbers its own repeats" {
+  top = chart(letters(), :count(1))
+  expect top.to_table(_ => "Smith").labels == ["Smith", "Other"]
+  expect opened(top.expand(:count(2))).to_table(_ => "Smith")
+    == Table { labels: ["Smith", "Smith (2)"], series: [line("X", [4, 3])] }
+}
+
+test "numbering doesn't skip the label of a folded category" {
+  expect chart(letters(), :count(2))
+      .to_table(name => if name == "c" { "Smith (2)" } else { "Smith" })
+    == Table { labels: ["Smith", "Smith (2)", "Other"], series: [line("X", [9, 4, 3])] }
 }

@@ -1,6 +1,7 @@
 // Categories that must be shown.
 
-import ./helpers { chart, drinks, sale }
+import leaders { Table }
+import ./helpers { chart, drinks, letters, line, sale }
 
 test "a required category takes the place of the last leader" {
   top = chart(drinks(), :count(2), required: ["juice"])
@@ -26,4 +27,11 @@ test "a required category with no records is shown with zeros" {
 test "one with no records loses a tie, but still beats a loss" {
   top = chart([sale("a", "x", -1), sale("b", "x", 0)], :count(3), required: ["c"])
   expect top.categories == ["b", "c", "a"]
+}
+
+test "several with no records keep the order that they were given in" {
+  top = chart(letters(), :count(1), required: ["z", "y"])
+  expect top.categories == ["z", "y"] and top.folded == ["a", "b", "c"]
+  expect top.to_table(name => name)
+    == Table { labels: ["z", "y", "Other"], series: [line("X", [0, 0, 16])] }
 }

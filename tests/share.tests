@@ -1,7 +1,7 @@
 // A limit by a share of all the series together.
 
 import leaders { Hundredths, Percent }
-import ./helpers { chart, drinks, sale }
+import ./helpers { chart, drinks, letters, sale }
 
 test "a share takes the fewest leaders that cover it" {
   expect chart(drinks(), :percent(0.01)).categories == ["tea"]
@@ -43,4 +43,13 @@ fn read_percent(text: Str) -> Percent? { Percent.of(try Hundredths.read(text)) }
 test "a share outside its range is refused" {
   expect read_percent(each("0", "-1", "100.01")) is none
   expect read_percent(each("0.01", "100")) is not none
+}
+
+test "a share that a user typed is exact to two decimal places, and refused beyond them" {
+  just_a = read_percent(each("56.25", "56.250")) else panic("it should be a share")
+  expect chart(letters(), :percent(just_a)).categories == ["a"]
+
+  more = read_percent("56.26") else panic("it should be a share")
+  expect chart(letters(), :percent(more)).categories == ["a", "b"]
+  expect read_percent(each("56.251", "abc")) is none
 }
