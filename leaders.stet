@@ -3,8 +3,8 @@
 
 pub module
 
-import format
-import json { Json }
+part building, terms, table_json
+
 import ./choice
 import ./labeling { are_alike, has_number }
 import ./leading
@@ -56,43 +56,6 @@ pub data Table<S> {
 // One series of a table. It has one number for each label, and they add up to its total.
 pub data TableSeries<S> { name: S, numbers: List<i128> }
 
-pub Table<S: Json + Owned> is Json
-
-// Left to itself, `json` would put each i128 in quotes, and a page would take it for text. This
-// can't hand the work to a generic record, since `stet add` then reports that record's guards.
-pub TableSeries<S: Json + Owned> is Json {
-  fn put_to(self, edit out: json.Out, depth: format.Levels) {
-    digits = @numbers.map(number => "{number}").join(",")
-    out.open_map(2)
-    out.key("name", 0)
-    @name.put_to(edit out, depth)
-    out.key("numbers", 1)
-    out.put_json(text => text.add("[{digits}]"))
-    out.close(:map)
-  }
-
-  fn get_from<I: format.Reader of json.In>(edit input: I, depth: format.Levels) -> TableSeries<S>? {
-    raw = try RawSeries.get_from(edit input, depth)
-    name: S? = json.read(
-      raw.name?.text() else "null",
-      part => S.get_from(edit part, depth),
-    ) catch _ {
-      none
-    }
-
-    TableSeries {
-      name: try input.read_or_unfit(name, "has a name of the wrong type"),
-      numbers: raw.numbers,
-    }
-  }
-
-  // So that `json`'s rules for a name still apply, such as `encode_deep` for a type that nests.
-  fn features() -> format.Features { S.features() }
-}
-
-// A name that's left out is none, as any other field would be.
-data RawSeries is Json { name: json.RawJson?, numbers: List<i128> }
-
 pub type Chart<C: Key + Copy + Owned, S: Key + Copy + Owned> {
   // The categories to show, the leader first. The remainder is never among them.
   pub readonly categories: List<C>,
@@ -135,89 +98,6 @@ pub type Chart<C: Key + Copy + Owned, S: Key + Copy + Owned> {
   claim every line in @series { line.remainder == @rest.total(line.name) }
   claim @rest.totals.keys() == @whole.totals.keys()
   claim every c in @folded { identical(@rest.rows.get(c), @whole.rows.get(c)) }
-
-// For claims: how much of a series' remainder comes from one category.
-pub spec fn Chart.folded_amount(self, category: read C, series: read S) -> Int {
-  @rest.amount(category, series)
-}
-
-// For claims: the amount in one series of a category that's shown or folded.
-pub spec fn Chart.amount_of(self, category: read C, series: read S) -> Int {
-  @whole.amount(category, series)
-}
-
-// For claims: the sum over all the series of a category that's shown or folded.
-pub spec fn Chart.total_of(self, category: read C) -> Int { @whole.category_total(category) }
-
-// For claims: its largest amount in any one series.
-pub spec fn Chart.best_showing_of(self, category: read C) -> Int { @whole.best_showing(category) }
-
-// For claims: whether it has a share of some series that's larger than all of another's.
-pub spec fn Chart.has_better_share(self, category: read C, other: read C) -> Bool {
-  claim result == any line in @series {
-    every rival in @series {
-      magnitude(@amount_of(category, line.name)) * max(rival.size, 1)
-        > magnitude(@amount_of(other, rival.name)) * max(line.size, 1)
-    }
-  }
-
-  prove @series.size == @whole.totals.keys().size
-  prove every at, line in @series {
-    line.name == @whole.totals.keys()[at] and max(line.size, 1) == @whole.divisor(line.name)
-  }
-
-  prove every at, s in @whole.totals.keys() {
-    @series[at].name == s and max(@series[at].size, 1) == @whole.divisor(s)
-  }
-
-  @whole.has_better_share(category, other)
-}
-
-// For claims: the sum of some categories' sizes in a series.
-pub spec fn Chart.size_of(self, categories: [C], series: read S) -> Int {
-  @whole.size_of(categories, series)
-}
-
-// For claims: whether their sizes reach a share of every series' size.
-pub spec fn Chart.covers_each(self, categories: [C], share: Percent) -> Bool {
-  claim result == every line in @series {
-    everything: Percent = 100
-    @size_of(categories, line.name) * everything.units >= line.size * share.units
-  }
-
-  prove every at, line in @series { line.name == @whole.totals.keys()[at] }
-  prove every at, s in @whole.totals.keys() {
-    @series[at].name == s and @series[at].size == @whole.series_size(s)
-  }
-
-  leading.covers_each(@whole, categories, share)
-}
-
-// For claims: a number that's lower for a category that was seen earlier.
-pub spec fn Chart.arrival_of(self, category: read C) -> Int { @whole.arrival(category) }
-
-// For claims: both lists are in rank order, and no folded category ranks above a shown one that
-// isn't required. The higher score ranks first, then the higher total, then the earlier arrival.
-pub spec fn Chart.follows_ranking(self, rank_by: Ranking, required: [C]) -> Bool {
-  leading.follows_ranking(@whole, @categories, @folded, rank_by, required)
-}
-
-// For claims: the shown categories reach the limit unless nothing is folded, and would fall short
-// if they stopped before any one that isn't required.
-pub spec fn Chart.fits_limit(self, limit: Limit, required: [C]) -> Bool {
-  leading.fits_limit(@whole, @categories, @folded, limit, required)
-}
-
-// For claims: every category of the chart as it was first made, before any remainder was opened.
-pub spec fn Chart.original_categories(self) -> [C] {
-  @categories + @folded + @above.flat_map(level => level.value)
-}
-
-// For claims: the limit that `expand` keeps.
-pub spec fn Chart.kept_limit(self) -> Limit { @limit }
-
-// For claims: the ranking that `expand` keeps.
-pub spec fn Chart.kept_ranking(self) -> Ranking { @rank_by }
 
 // Adds up the records, and chooses one set of categories for all the series. Each function is
 // called once for each record, and a failure in one is passed on.
@@ -404,13 +284,6 @@ pub fn summarize<R, C: Key + Copy + Owned, S: Key + Copy + Owned, E>(
   chart_of(tally, limit, rank_by, required, above: [])
 }
 
-// For claims: the items without their repeats, in the order that they first come.
-pub spec fn first_seen<T: Exact + Equal>(items: [T]) -> [T] {
-  last = items.last() else return []
-  earlier = first_seen(items[..items.size - 1])
-  if earlier.has(last) { earlier } else { earlier + [last] }
-}
-
 // Whether anything was folded. A remainder of zero doesn't tell you, since amounts can cancel out.
 pub fn Chart.has_remainder(self) -> Bool {
   claim result == (@folded.size > 0)
@@ -574,88 +447,4 @@ pub fn Chart.to_table<C: Key + Copy + Owned, S: Key + Copy + Owned, E>(
   })
 
   Table { labels, series }
-}
-
-fn chart_of<C: Key + Copy + Owned, S: Key + Copy + Owned>(
-  take tally: Tally<C, S>,
-  limit: Limit,
-  rank_by: Ranking,
-  required: [C],
-  take above: List<Frozen<List<C>>>,
-) -> Chart<C, S> {
-  claim is_permutation(result.categories + result.folded, (old tally).rows.keys())
-  claim every c in required { (old tally).rows.has(c) == result.categories.has(c) }
-  claim (old tally).rows.is_empty() or not result.categories.is_empty()
-  claim result.series.map(line => line.name) == (old tally).totals.keys()
-  claim every line in result.series {
-    line.total == (old tally).total(line.name)
-      and line.amounts == result.categories.map(c => (old tally).amount(c, line.name))
-  }
-
-  claim every c in result.folded { identical(result.rest.rows.get(c), (old tally).rows.get(c)) }
-  claim identical(result.whole, old tally)
-  claim identical(result.above, old above)
-  claim result.follows_ranking(rank_by, required) and result.rank_by == rank_by
-  claim result.fits_limit(limit, required) and result.limit == limit
-
-  chosen = leading.leaders_of(tally, limit, rank_by, required)
-  proof tally.is_split_into(chosen.shown, chosen.folded)
-  prove every s: S {
-    tally.series_size(s) == tally.size_of(chosen.shown + chosen.folded, s)
-  } by {
-    tally.sizes_by_category(chosen.shown + chosen.folded, s)
-  }
-
-  series = split_series(tally, chosen.shown)
-  tally.remove_all(chosen.shown)
-  proof tally.has_the_rest(old tally, chosen.shown, chosen.folded)
-
-  Chart {
-    categories: chosen.shown,
-    folded: chosen.folded,
-    series,
-    rest: tally,
-    limit,
-    rank_by,
-    above,
-    whole: proof_only(old tally),
-  }
-}
-
-// Divides each series' total between the shown categories and the remainder.
-fn split_series<C: Key + Copy + Owned, S: Key + Copy + Owned>(
-  tally: Tally<C, S>,
-  shown: [C],
-) -> List<Series<S>> {
-  claim result.map(line => line.name) == tally.totals.keys()
-  claim every line in result {
-    line.total == tally.total(line.name)
-      and line.amounts == shown.map(c => tally.amount(c, line.name))
-      and line.remainder == line.total - line.amounts.sum()
-      and line.remainder == line.total - shown.sum(c => tally.amount(c, line.name))
-  }
-
-  claim every line in result {
-    line.size == tally.series_size(line.name) and line.shown_size == tally.size_of(shown, line.name)
-  }
-
-  tally.totals.map((name, totals) => {
-    amounts = shown.map(category => tally.amount(category, name))
-    Series {
-      name,
-      amounts,
-      remainder: totals.amount - amounts.sum(),
-      total: totals.amount,
-      size: totals.size,
-      shown_size: sum_of_sizes(amounts),
-    }
-  })
-}
-
-fn sum_of_sizes(amounts: [i128]) -> i128 {
-  claim result == amounts.sum(amount => magnitude(amount))
-
-  var sum = i128(0)
-  for amount in amounts { sum += amount.abs() }
-  sum
 }
