@@ -1,6 +1,97 @@
-// Builds a chart from a tally, for both `summarize` and `expand`.
+// The steps that make a chart. `summarize` tallies the records, and `expand` starts from the tally
+// that a chart kept of its remainder. Both then choose the leaders, and split each series.
 
 part of leaders
+
+// Adds up the records, and then gives each required category a row, even if it has no records.
+fn tally_of<R, C: Key + Copy + Owned, S: Key + Copy + Owned, E>(
+  records: [R],
+  category: fn(R) -> C fails E,
+  series: fn(R) -> S fails E,
+  amount: fn(R) -> Int fails E,
+  required: [C],
+) -> Tally<C, S> fails E {
+  // The categories and the series are in the order that they were first seen.
+  claim if succeeds {
+    result.rows.keys() == first_seen(records.map(r => category(r)) + required)
+      and result.totals.keys() == first_seen(records.map(r => series(r)))
+      and result.is_in_arrival_order()
+  }
+
+  claim if succeeds {
+    every c: C {
+      result.rows.has(c) == (required.has(c) or records.any(r => category(r) == c))
+        and result.category_total(c)
+          == records.sum(r => if category(r) == c { amount(r) } else { 0 })
+    }
+  }
+
+  claim if succeeds {
+    every s: S {
+      result.totals.has(s) == records.any(r => series(r) == s)
+        and result.total(s) == records.sum(r => if series(r) == s { amount(r) } else { 0 })
+    }
+  }
+
+  claim if succeeds {
+    every c: C {
+      every s: S {
+        result.amount(c, s) == cell_sum(records, category, series, amount, c, s)
+      }
+    }
+  }
+
+  var tally = Tally<C, S>.new()
+  for at, record in records {
+    invariant tally.rows.keys() == first_seen(records[..at].map(r => category(r)))
+    invariant tally.totals.keys() == first_seen(records[..at].map(r => series(r)))
+    invariant tally.is_in_arrival_order()
+    invariant every c: C {
+      tally.category_total(c)
+        == records[..at].sum(r => if category(r) == c { amount(r) } else { 0 })
+    }
+
+    invariant every c: C {
+      tally.rows.has(c) == records[..at].any(r => category(r) == c)
+    }
+
+    invariant every s: S {
+      tally.totals.has(s) == records[..at].any(r => series(r) == s)
+    }
+
+    invariant every s: S {
+      tally.total(s) == records[..at].sum(r => if series(r) == s { amount(r) } else { 0 })
+    }
+
+    invariant every c: C {
+      every s: S {
+        tally.amount(c, s) == cell_sum(records[..at], category, series, amount, c, s)
+      }
+    }
+
+    tally.add(category(record), series(record), amount(record))
+  }
+
+  spec counted = tally
+  for at, wanted in required {
+    invariant every c: C {
+      tally.rows.has(c) == (counted.rows.has(c) or required[..at].has(c))
+    }
+
+    invariant every c: C {
+      every s: S { tally.amount(c, s) == counted.amount(c, s) }
+    }
+
+    invariant identical(tally.totals, counted.totals)
+    invariant every c: C { tally.category_total(c) == counted.category_total(c) }
+    invariant tally.rows.keys() == first_seen(records.map(r => category(r)) + required[..at])
+    invariant tally.is_in_arrival_order()
+
+    tally.include(wanted)
+  }
+
+  tally
+}
 
 fn chart_of<C: Key + Copy + Owned, S: Key + Copy + Owned>(
   take tally: Tally<C, S>,

@@ -112,11 +112,15 @@ pub fn summarize<R, C: Key + Copy + Owned, S: Key + Copy + Owned, E>(
   rank_by: Ranking = :total,
   required: [C] = [],
 ) -> Chart<C, S> fails E {
-  // Each series that has a record appears once, with its exact total.
+  // Each series that has a record appears once, in the order first seen, with its exact total.
   claim if succeeds {
     result.series.all_distinct(line => line.name) and every s: S {
       result.series.any(line => line.name == s) == records.any(r => series(r) == s)
     }
+  }
+
+  claim if succeeds {
+    result.series.map(line => line.name) == first_seen(records.map(r => series(r)))
   }
 
   claim if succeeds {
@@ -125,15 +129,11 @@ pub fn summarize<R, C: Key + Copy + Owned, S: Key + Copy + Owned, E>(
     }
   }
 
-  // Each amount, shown or folded, is the sum of its own records.
+  // Each amount that's shown, or held in the remainder, is the sum of its own records.
   claim if succeeds {
     every line in result.series {
       every at, c in result.categories {
-        line.amounts[at] == records.sum(r => if category(r) == c and series(r) == line.name {
-          amount(r)
-        } else {
-          0
-        })
+        line.amounts[at] == cell_sum(records, category, series, amount, c, line.name)
       }
     }
   }
@@ -141,8 +141,7 @@ pub fn summarize<R, C: Key + Copy + Owned, S: Key + Copy + Owned, E>(
   claim if succeeds {
     every c in result.folded {
       every s: S {
-        result.folded_amount(c, s)
-          == records.sum(r => if category(r) == c and series(r) == s { amount(r) } else { 0 })
+        result.folded_amount(c, s) == cell_sum(records, category, series, amount, c, s)
       }
     }
   }
@@ -175,12 +174,11 @@ pub fn summarize<R, C: Key + Copy + Owned, S: Key + Copy + Owned, E>(
     result.fits_limit(limit, required) and result.kept_limit() == limit
   }
 
-  // What a category is ranked and sized by comes from its own records.
+  // The numbers that a category is ranked and sized by come from its own records too.
   claim if succeeds {
     every c: C {
       every s: S {
-        result.amount_of(c, s)
-          == records.sum(r => if category(r) == c and series(r) == s { amount(r) } else { 0 })
+        result.amount_of(c, s) == cell_sum(records, category, series, amount, c, s)
       }
     }
   }
@@ -191,15 +189,11 @@ pub fn summarize<R, C: Key + Copy + Owned, S: Key + Copy + Owned, E>(
     }
   }
 
+  // Its best showing is the largest of its amounts.
   claim if succeeds {
     every c: C {
       every line in result.series {
-        result.best_showing_of(c)
-          >= records.sum(r => if category(r) == c and series(r) == line.name {
-            amount(r)
-          } else {
-            0
-          })
+        result.best_showing_of(c) >= cell_sum(records, category, series, amount, c, line.name)
       }
     }
   }
@@ -210,12 +204,7 @@ pub fn summarize<R, C: Key + Copy + Owned, S: Key + Copy + Owned, E>(
         result.best_showing_of(c) == 0
       } else {
         any line in result.series {
-          result.best_showing_of(c)
-            == records.sum(r => if category(r) == c and series(r) == line.name {
-              amount(r)
-            } else {
-              0
-            })
+          result.best_showing_of(c) == cell_sum(records, category, series, amount, c, line.name)
         }
       }
     }
@@ -227,60 +216,7 @@ pub fn summarize<R, C: Key + Copy + Owned, S: Key + Copy + Owned, E>(
     every at, c in arrivals { result.arrival_of(c) == at }
   }
 
-  claim if succeeds {
-    result.series.map(line => line.name) == first_seen(records.map(r => series(r)))
-  }
-
-  var tally = Tally<C, S>.new()
-  for at, record in records {
-    invariant tally.rows.keys() == first_seen(records[..at].map(r => category(r)))
-    invariant tally.totals.keys() == first_seen(records[..at].map(r => series(r)))
-    invariant tally.is_in_arrival_order()
-    invariant every c: C {
-      tally.category_total(c)
-        == records[..at].sum(r => if category(r) == c { amount(r) } else { 0 })
-    }
-
-    invariant every c: C {
-      tally.rows.has(c) == records[..at].any(r => category(r) == c)
-    }
-
-    invariant every s: S {
-      tally.totals.has(s) == records[..at].any(r => series(r) == s)
-    }
-
-    invariant every s: S {
-      tally.total(s) == records[..at].sum(r => if series(r) == s { amount(r) } else { 0 })
-    }
-
-    invariant every c: C {
-      every s: S {
-        tally.amount(c, s)
-          == records[..at].sum(r => if category(r) == c and series(r) == s { amount(r) } else { 0 })
-      }
-    }
-
-    tally.add(category(record), series(record), amount(record))
-  }
-
-  spec counted = tally
-  for at, wanted in required {
-    invariant every c: C {
-      tally.rows.has(c) == (counted.rows.has(c) or required[..at].has(c))
-    }
-
-    invariant every c: C {
-      every s: S { tally.amount(c, s) == counted.amount(c, s) }
-    }
-
-    invariant identical(tally.totals, counted.totals)
-    invariant every c: C { tally.category_total(c) == counted.category_total(c) }
-    invariant tally.rows.keys() == first_seen(records.map(r => category(r)) + required[..at])
-    invariant tally.is_in_arrival_order()
-
-    tally.include(wanted)
-  }
-
+  tally = tally_of(records, category, series, amount, required)
   chart_of(tally, limit, rank_by, required, above: [])
 }
 

@@ -92,3 +92,15 @@ pub spec fn first_seen<T: Exact + Equal>(items: [T]) -> [T] {
   earlier = first_seen(items[..items.size - 1])
   if earlier.has(last) { earlier } else { earlier + [last] }
 }
+
+// For claims: the sum of the records that are in one category and one series.
+spec fn cell_sum<R, C: Key + Copy + Owned, S: Key + Copy + Owned, E>(
+  records: [R],
+  category: fn(R) -> C fails E,
+  series: fn(R) -> S fails E,
+  amount: fn(R) -> Int fails E,
+  c: read C,
+  s: read S,
+) -> Int {
+  records.sum(r => if category(r) == c and series(r) == s { amount(r) } else { 0 })
+}
