@@ -93,6 +93,7 @@ fn tally_of<R, C: Key + Copy + Owned, S: Key + Copy + Owned, E>(
   tally
 }
 
+// Shows a tally's leaders, and keeps the rest of it as the remainder.
 fn chart_of<C: Key + Copy + Owned, S: Key + Copy + Owned>(
   take tally: Tally<C, S>,
   limit: Limit,
@@ -110,7 +111,7 @@ fn chart_of<C: Key + Copy + Owned, S: Key + Copy + Owned>(
   }
 
   claim every c in result.folded { identical(result.rest.rows.get(c), (old tally).rows.get(c)) }
-  claim identical(result.whole, old tally)
+  claim identical(result.source, old tally)
   claim identical(result.above, old above)
   claim result.follows_ranking(rank_by, required) and result.rank_by == rank_by
   claim result.fits_limit(limit, required) and result.limit == limit
@@ -135,7 +136,7 @@ fn chart_of<C: Key + Copy + Owned, S: Key + Copy + Owned>(
     limit,
     rank_by,
     above,
-    whole: proof_only(old tally),
+    source: proof_only(old tally),
   }
 }
 

@@ -1,5 +1,10 @@
 // Keeps a chart's largest categories, and folds the rest into a remainder. Every series gets the
 // same categories, and keeps its exact total.
+//
+// `summarize` makes a Chart from records, by a Limit and a Ranking. A chart has three calls:
+// `has_remainder`, `expand`, which opens the remainder, and `to_table`, which gives a Table to
+// draw. They're below in that order. The claims at the top of each say what it promises, in terms
+// that terms.stet defines.
 
 pub module
 
@@ -10,94 +15,6 @@ import ./labeling { are_alike, has_number }
 import ./leading
 import ./ranking
 import ./tally { Tally, magnitude }
-
-// How categories are compared: by `:total`, by `:best_showing` in any one series, or by
-// `:best_share` of any one series' size.
-pub type Ranking = ranking.Ranking
-
-// How many categories to show. `:count(n)` asks for n, apart from the remainder.
-// `:percent(p)` asks for the fewest leaders that cover p% of all the series together, and at least
-// one. A category whose total is negative is left out of that share.
-// `:percent_of_each(p)` asks for the fewest that cover p% of every series' size, and at least one.
-// `:percent_with_ceiling(p, at_most: n)` and `:percent_of_each_with_ceiling(p, at_most: n)` also
-// stop at n categories, if that comes first.
-pub type Limit = choice.Limit
-
-// A whole number, from 1 up.
-pub type Count = choice.Count
-
-// Above 0 and at most 100. To read one, write `Percent.of(try Hundredths.read(text))`.
-pub type Percent = choice.Percent
-
-// A number with two decimal places.
-pub type Hundredths = choice.Hundredths
-
-// One series of a chart. Its amounts and its remainder add up to its total.
-pub data Series<S> {
-  name: S,
-  // One for each of the chart's `categories`, in the same order.
-  amounts: List<i128>,
-  // The sum over the chart's `folded` categories.
-  remainder: i128,
-  total: i128,
-  // The sum of every category's amount without its sign, whether it's shown or folded.
-  size: i128,
-  // The part of `size` that's shown.
-  shown_size: i128,
-}
-
-// A chart as drawing libraries and spreadsheets take it. `json.encode` writes one for a page.
-pub data Table<S> {
-  // The shown categories' labels, and then the remainder's if anything was folded.
-  labels: List<Text>,
-  series: List<TableSeries<S>>,
-}
-
-// One series of a table. It has one number for each label, and they add up to its total.
-pub data TableSeries<S> { name: S, numbers: List<i128> }
-
-pub type Chart<C: Key + Copy + Owned, S: Key + Copy + Owned> {
-  // The categories to show, the leader first. The remainder is never among them.
-  pub readonly categories: List<C>,
-  // The categories in the remainder, ranked in the same way.
-  pub readonly folded: List<C>,
-  // Every series that has a record, in the order that they were first seen.
-  pub readonly series: List<Series<S>>,
-  // What the remainder holds, and how this chart was chosen, for `expand`.
-  rest: Tally<C, S>,
-  limit: Limit,
-  rank_by: Ranking,
-  // The categories that are shown at each level above this one. Deeper levels share the lists.
-  above: List<Frozen<List<C>>>,
-  // What the chart was chosen from, with both the shown and the folded categories.
-  whole: ProofOnly<Tally<C, S>>,
-}
-  // Every series has an amount for each category, and adds up to its total.
-  claim every line in @series {
-    line.amounts.size == @categories.size and line.amounts.sum() + line.remainder == line.total
-  }
-
-  // The remainder is the folded categories, and nothing else.
-  claim every line in @series {
-    line.remainder == @folded.sum(c => @rest.amount(c, line.name))
-  }
-
-  // A series' size is that of all the categories, and its shown size is that of the shown ones.
-  claim every line in @series {
-    line.size == @whole.size_of(@categories + @folded, line.name)
-      and line.size == @whole.series_size(line.name)
-      and line.shown_size == @whole.size_of(@categories, line.name)
-  }
-
-  // No category is listed twice, or is both shown and folded.
-  claim (@categories + @folded).all_distinct(c => c)
-
-  // What `expand` would open is what the remainder stands for.
-  claim is_permutation(@folded, @rest.rows.keys())
-  claim @series.map(line => line.name) == @rest.totals.keys()
-  claim every line in @series { line.remainder == @rest.total(line.name) }
-  claim @rest.totals.keys() == @whole.totals.keys()
-  claim every c in @folded { identical(@rest.rows.get(c), @whole.rows.get(c)) }
 
 // Adds up the records, and chooses one set of categories for all the series. Each function is
 // called once for each record, and a failure in one is passed on.
@@ -129,7 +46,7 @@ pub fn summarize<R, C: Key + Copy + Owned, S: Key + Copy + Owned, E>(
     }
   }
 
-  // Each amount that's shown, or held in the remainder, is the sum of its own records.
+  // Each amount that's shown, or kept in the remainder for `expand`, is the sum of its own records.
   claim if succeeds {
     every line in result.series {
       every at, c in result.categories {
@@ -174,7 +91,7 @@ pub fn summarize<R, C: Key + Copy + Owned, S: Key + Copy + Owned, E>(
     result.fits_limit(limit, required) and result.kept_limit() == limit
   }
 
-  // The numbers that a category is ranked and sized by come from its own records too.
+  // The amounts and totals that the categories were ranked and sized by come from the records too.
   claim if succeeds {
     every c: C {
       every s: S {
@@ -189,7 +106,7 @@ pub fn summarize<R, C: Key + Copy + Owned, S: Key + Copy + Owned, E>(
     }
   }
 
-  // Its best showing is the largest of its amounts.
+  // A category's best showing is the largest of its amounts.
   claim if succeeds {
     every c: C {
       every line in result.series {
@@ -220,6 +137,86 @@ pub fn summarize<R, C: Key + Copy + Owned, S: Key + Copy + Owned, E>(
   chart_of(tally, limit, rank_by, required, above: [])
 }
 
+// How many categories to show. `:count(n)` asks for n, apart from the remainder.
+// `:percent(p)` asks for the fewest leaders that cover p% of all the series together, and at least
+// one. A category whose total is negative is left out of that share.
+// `:percent_of_each(p)` asks for the fewest that cover p% of every series' size, and at least one.
+// `:percent_with_ceiling(p, at_most: n)` and `:percent_of_each_with_ceiling(p, at_most: n)` also
+// stop at n categories, if that comes first.
+pub type Limit = choice.Limit
+
+// A whole number, from 1 up.
+pub type Count = choice.Count
+
+// Above 0 and at most 100. To read one, write `Percent.of(try Hundredths.read(text))`.
+pub type Percent = choice.Percent
+
+// A number with two decimal places.
+pub type Hundredths = choice.Hundredths
+
+// How categories are compared: by `:total`, by `:best_showing` in any one series, or by
+// `:best_share` of any one series' size.
+pub type Ranking = ranking.Ranking
+
+// The same categories for every series, and a remainder for the others.
+pub type Chart<C: Key + Copy + Owned, S: Key + Copy + Owned> {
+  // The categories to show, the leader first. The remainder is never among them.
+  pub readonly categories: List<C>,
+  // The categories in the remainder, ranked in the same way.
+  pub readonly folded: List<C>,
+  // Every series that has a record, in the order that they were first seen.
+  pub readonly series: List<Series<S>>,
+  // What the remainder holds, and how this chart was chosen, for `expand`.
+  rest: Tally<C, S>,
+  limit: Limit,
+  rank_by: Ranking,
+  // The categories that are shown at each level above this one. Deeper levels share the lists.
+  above: List<Frozen<List<C>>>,
+  // What the chart was chosen from, with both the shown and the folded categories. Only claims use
+  // it.
+  source: ProofOnly<Tally<C, S>>,
+}
+  // Every series has an amount for each category, and adds up to its total.
+  claim every line in @series {
+    line.amounts.size == @categories.size and line.amounts.sum() + line.remainder == line.total
+  }
+
+  // The remainder is the folded categories, and nothing else.
+  claim every line in @series {
+    line.remainder == @folded.sum(c => @rest.amount(c, line.name))
+  }
+
+  // A series' size is that of all the categories, and its shown size is that of the shown ones.
+  claim every line in @series {
+    line.size == @source.size_of(@categories + @folded, line.name)
+      and line.size == @source.series_size(line.name)
+      and line.shown_size == @source.size_of(@categories, line.name)
+  }
+
+  // No category is listed twice, or is both shown and folded.
+  claim (@categories + @folded).all_distinct(c => c)
+
+  // What `expand` would open is what the remainder stands for.
+  claim is_permutation(@folded, @rest.rows.keys())
+  claim @series.map(line => line.name) == @rest.totals.keys()
+  claim every line in @series { line.remainder == @rest.total(line.name) }
+  claim @rest.totals.keys() == @source.totals.keys()
+  claim every c in @folded { identical(@rest.rows.get(c), @source.rows.get(c)) }
+
+// One series of a chart. Its amounts and its remainder add up to its total.
+pub data Series<S> {
+  name: S,
+  // One for each of the chart's `categories`, in the same order.
+  amounts: List<i128>,
+  // The sum over the chart's `folded` categories.
+  remainder: i128,
+  total: i128,
+  // The sum of every category's amount without its sign, whether it's shown or folded.
+  size: i128,
+  // The part of `size` that's shown.
+  shown_size: i128,
+}
+
 // Whether anything was folded. A remainder of zero doesn't tell you, since amounts can cancel out.
 pub fn Chart.has_remainder(self) -> Bool {
   claim result == (@folded.size > 0)
@@ -246,17 +243,19 @@ pub fn Chart.expand(
     is_permutation(inner.categories + inner.folded, @folded) and inner.folded.size < @folded.size
   }
 
+  // A required category is shown just if it was in the remainder.
   claim if result is some(inner) {
     every c in required { inner.categories.has(c) == @folded.has(c) }
   }
 
+  // It has the same series, and each one's total is its remainder here.
   claim if result is some(inner) {
     inner.series.size == @series.size and every at, line in inner.series {
       line.name == @series[at].name and line.total == @series[at].remainder
     }
   }
 
-  // Every amount is the one that was folded.
+  // Every amount that it shows, or keeps for the next `expand`, is the one that was folded.
   claim if result is some(inner) {
     every line in inner.series {
       every at, c in inner.categories { line.amounts[at] == @folded_amount(c, line.name) }
@@ -296,6 +295,7 @@ pub fn Chart.expand(
     }
   }
 
+  // It still knows every category of the first chart, so that its remainder's label can avoid them.
   claim if result is some(inner) {
     every c: C {
       inner.original_categories().has(c) == @original_categories().has(c)
@@ -384,3 +384,13 @@ pub fn Chart.to_table<C: Key + Copy + Owned, S: Key + Copy + Owned, E>(
 
   Table { labels, series }
 }
+
+// A chart as drawing libraries and spreadsheets take it. `json.encode` writes one for a page.
+pub data Table<S> {
+  // The shown categories' labels, and then the remainder's if anything was folded.
+  labels: List<Text>,
+  series: List<TableSeries<S>>,
+}
+
+// One series of a table. It has one number for each label, and they add up to its total.
+pub data TableSeries<S> { name: S, numbers: List<i128> }
