@@ -1,23 +1,9 @@
 // Decides which of the ranked categories are shown.
 
+import ./limits { Limit, full_share }
 import ./ranking { Candidate }
 import ./shortfall { shortfall_of }
 import ./tally { Tally, magnitude }
-
-pub type Count = Int where it >= 1
-pub type Hundredths = Decimal(2)
-pub type Percent = Hundredths where 0 < it <= 100
-
-pub type Limit =
-  // This many, or all of them if there are fewer. The remainder isn't counted.
-  | count(Count)
-  // The fewest that cover this share of all the series together, and at least one.
-  | percent(Percent)
-  // The fewest that cover this share of every series' size, and at least one.
-  | percent_of_each(Percent)
-  // These stop at the share or at the ceiling, whichever is reached first.
-  | percent_with_ceiling(Percent, at_most: Count)
-  | percent_of_each_with_ceiling(Percent, at_most: Count)
 
 // Both lists are in the order of the ranking.
 pub data Choice<C> { shown: List<C>, folded: List<C> }
@@ -121,7 +107,8 @@ fn first_cut<C: Key + Copy + Owned, S: Key + Copy + Owned>(
 // below, where any one category would seem to cover it.
 fn weight<C>(candidate: Candidate<C>) -> i128 { max(candidate.total, 0) }
 
-// How much of every series a limit asks for, in ten-thousandths.
+// How much of every series a limit asks for, in ten-thousandths. The other limits ask for none of
+// any series. That turns the shortfall off, since it starts empty and so never has work to do.
 fn share_of_each(limit: Limit) -> Int {
   match limit {
     :count(_) | :percent(_) | :percent_with_ceiling(_, _) => 0
@@ -134,8 +121,7 @@ fn is_reached(limit: Limit, count: Int, covered: i128, whole: i128, covers_each:
   count >= 1 and match limit {
     :count(wanted) => count >= wanted
     :percent_with_ceiling(_, most) | :percent_of_each_with_ceiling(_, most) if count >= most => true
-    // A Percent's units are hundredths.
-    :percent(share) | :percent_with_ceiling(share, _) => covered * 10_000 >= whole * share.units
+    :percent(share) | :percent_with_ceiling(share, _) => covered * full_share >= whole * share.units
     :percent_of_each(_) | :percent_of_each_with_ceiling(_, _) => covers_each
   }
 }

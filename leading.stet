@@ -1,6 +1,7 @@
 // Says what it means to show a tally's leaders, and finds them.
 
-import ./choice { Choice, Limit, Percent }
+import ./choice { Choice }
+import ./limits { Limit, Percent }
 import ./ranking { Candidate, Ranking, may_precede }
 import ./tally { Tally }
 

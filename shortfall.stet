@@ -1,5 +1,6 @@
 // Keeps track of the series that the shown categories don't yet cover far enough.
 
+import ./limits { full_share }
 import ./tally { Tally, magnitude }
 
 // A covered series has no entry, so a step costs only as much as its category's own amounts,
@@ -14,6 +15,7 @@ pub type Shortfall<S: Key + Copy + Owned> {
 pub spec fn Shortfall.of(self, series: read S) -> Int { @lacking.get(series) else 0 }
 
 // What each series lacks of a share of its size, in ten-thousandths, while nothing is shown.
+// With a share of 0, none lacks anything.
 pub fn shortfall_of<C: Key + Copy + Owned, S: Key + Copy + Owned>(
   tally: Tally<C, S>,
   share: Int,
@@ -63,7 +65,7 @@ pub fn Shortfall.show<S: Key + Copy + Owned, C: Key + Copy + Owned>(
     }
 
     before = @lacking.get(series) else continue
-    left = before - amount.abs() * 10_000
+    left = before - amount.abs() * full_share
     if left > 0 { @lacking[series] = left } else { @lacking.swap_remove(series) }
   }
 }
