@@ -1,4 +1,10 @@
-// Decides which of the ranked categories are shown.
+// Finds where to cut the ranked candidates: at the first place where those above the cut, with the
+// required ones below it, reach the limit.
+//
+// The code asks `should_stop` of its running sums. `is_cut_enough` checks that: it asks the same of
+// a cut, working everything out afresh from the candidates. It's checked in turn by
+// `reaches_limit` in leading.stet, which is the rule that callers are promised. The three are
+// written apart on purpose, so that a slip in one fails a proof.
 
 import ./limits { Limit, full_share }
 import ./ranking { Candidate }
@@ -36,7 +42,7 @@ pub fn choose<C: Key + Copy + Owned, S: Key + Copy + Owned>(
   folded = ranked[cut..].filter(candidate => not candidate.is_required)
   proof permutation_partition(ranked[cut..], each => each.is_required, each => not each.is_required)
   prove is_permutation(shown + folded, ranked)
-  prove shown == kept(ranked, cut)
+  prove shown == candidates_kept(ranked, cut)
   Choice {
     shown: shown.map(candidate => candidate.category),
     folded: folded.map(candidate => candidate.category),
@@ -50,14 +56,14 @@ fn first_cut<C: Key + Copy + Owned, S: Key + Copy + Owned>(
   limit: Limit,
 ) -> Int {
   claim 0 <= result <= ranked.size
-  claim result == ranked.size or is_enough(tally, ranked, result, limit)
-  claim every earlier in 0..result { not is_enough(tally, ranked, earlier, limit) }
+  claim result == ranked.size or is_cut_enough(tally, ranked, result, limit)
+  claim every earlier in 0..result { not is_cut_enough(tally, ranked, earlier, limit) }
   claim if limit is :count(wanted) {
-    kept(ranked, result).size
+    candidates_kept(ranked, result).size
       == min(max(wanted, ranked.count(each => each.is_required)), ranked.size)
   }
 
-  whole = ranked.sum(weight)
+  all_gains = ranked.sum(weight)
   required = ranked.filter(candidate => candidate.is_required)
   var count = required.size, covered = required.sum(weight)
   var shortfall = shortfall_of(tally, share_of_each(limit))
@@ -71,7 +77,9 @@ fn first_cut<C: Key + Copy + Owned, S: Key + Copy + Owned>(
 
   for at, candidate in ranked {
     invariant count == at + ranked[at..].count(each => each.is_required)
-    invariant covered == gains(ranked[..at]) + gains(ranked[at..].filter(each => each.is_required))
+    invariant covered
+      == candidate_gains(ranked[..at])
+        + candidate_gains(ranked[at..].filter(each => each.is_required))
     invariant every s: S {
       shortfall.of(s) == lack(
         tally,
@@ -82,17 +90,17 @@ fn first_cut<C: Key + Copy + Owned, S: Key + Copy + Owned>(
       )
     }
 
-    invariant every earlier in 0..at { not is_enough(tally, ranked, earlier, limit) }
+    invariant every earlier in 0..at { not is_cut_enough(tally, ranked, earlier, limit) }
     invariant if limit is :count(wanted) { required.size <= count <= max(wanted, required.size) }
 
-    prove count == kept(ranked, at).size
-      and covered == gains(kept(ranked, at))
-      and whole == gains(ranked)
+    prove count == candidates_kept(ranked, at).size
+      and covered == candidate_gains(candidates_kept(ranked, at))
+      and all_gains == candidate_gains(ranked)
     prove every s: S {
-      shortfall.of(s) == lack(tally, s, limit, size_in(tally, kept(ranked, at), s))
+      shortfall.of(s) == lack(tally, s, limit, size_in(tally, candidates_kept(ranked, at), s))
     }
 
-    if is_reached(limit, count, covered, whole, shortfall.is_empty()) { return at }
+    if should_stop(limit, count, covered, all_gains, shortfall.is_empty()) { return at }
     if not candidate.is_required {
       count += 1
       covered += weight(candidate)
@@ -116,12 +124,20 @@ fn share_of_each(limit: Limit) -> Int {
   }
 }
 
-// No limit is reached with nothing shown, so opening remainders in turn comes to an end.
-fn is_reached(limit: Limit, count: Int, covered: i128, whole: i128, covers_each: Bool) -> Bool {
+// Whether the running sums have reached the limit. None is reached with nothing shown, so opening
+// remainders in turn comes to an end.
+fn should_stop(
+  limit: Limit,
+  count: Int,
+  covered: i128,
+  all_gains: i128,
+  covers_each: Bool,
+) -> Bool {
   count >= 1 and match limit {
     :count(wanted) => count >= wanted
     :percent_with_ceiling(_, most) | :percent_of_each_with_ceiling(_, most) if count >= most => true
-    :percent(share) | :percent_with_ceiling(share, _) => covered * full_share >= whole * share.units
+    :percent(share) | :percent_with_ceiling(share, _) =>
+      covered * full_share >= all_gains * share.units
     :percent_of_each(_) | :percent_of_each_with_ceiling(_, _) => covers_each
   }
 }
@@ -134,7 +150,7 @@ pub spec fn Choice.is_cut_at<C: Key + Copy + Owned>(
 ) -> Bool {
   require 0 <= cut <= ranked.size
 
-  @shown == kept(ranked, cut).map(candidate => candidate.category)
+  @shown == candidates_kept(ranked, cut).map(candidate => candidate.category)
     and @folded == ranked[cut..]
       .filter(candidate => not candidate.is_required)
       .map(candidate => candidate.category)
@@ -149,21 +165,47 @@ pub spec fn is_first_enough<C: Key + Copy + Owned, S: Key + Copy + Owned>(
 ) -> Bool {
   require 0 <= cut <= ranked.size
 
-  (cut == ranked.size or is_enough(tally, ranked, cut, limit))
-    and every earlier in 0..cut { not is_enough(tally, ranked, earlier, limit) }
+  (cut == ranked.size or is_cut_enough(tally, ranked, cut, limit))
+    and every earlier in 0..cut { not is_cut_enough(tally, ranked, earlier, limit) }
 }
 
-// The leaders above a cut, and the required categories below it.
-pub spec fn kept<C: Copy + Owned>(ranked: [Candidate<C>], cut: Int) -> [Candidate<C>] {
+// For claims: whether the candidates that a cut keeps reach the limit. `first_cut` proves that
+// `should_stop` agrees.
+pub spec fn is_cut_enough<C: Key + Copy + Owned, S: Key + Copy + Owned>(
+  tally: Tally<C, S>,
+  ranked: [Candidate<C>],
+  cut: Int,
+  limit: Limit,
+) -> Bool {
+  require 0 <= cut <= ranked.size
+
+  shown = candidates_kept(ranked, cut)
+  shown.size > 0 and match limit {
+    :count(wanted) => shown.size >= wanted
+    :percent_with_ceiling(_, most) | :percent_of_each_with_ceiling(_, most) if shown.size >= most =>
+      true
+    :percent(share) | :percent_with_ceiling(share, _) =>
+      candidate_gains(shown) * 100 * 100 >= candidate_gains(ranked) * share.units
+    :percent_of_each(share)
+      | :percent_of_each_with_ceiling(share, _) => every s in tally.totals.keys() {
+        size_in(tally, shown, s) * 100 * 100 >= tally.series_size(s) * share.units
+      }
+  }
+}
+
+// For claims: the leaders above a cut, and the required categories below it.
+pub spec fn candidates_kept<C: Copy + Owned>(ranked: [Candidate<C>], cut: Int) -> [Candidate<C>] {
   require 0 <= cut <= ranked.size
 
   ranked[..cut] + ranked[cut..].filter(candidate => candidate.is_required)
 }
 
-pub spec fn gains<C: Copy + Owned>(candidates: [Candidate<C>]) -> Int {
+// For claims: the sum of the totals that some candidates carry, leaving out losses.
+pub spec fn candidate_gains<C: Copy + Owned>(candidates: [Candidate<C>]) -> Int {
   candidates.sum(candidate => if candidate.total > 0 { candidate.total } else { 0 })
 }
 
+// For claims: the sum of some candidates' sizes in a series.
 pub spec fn size_in<C: Key + Copy + Owned, S: Key + Copy + Owned>(
   tally: Tally<C, S>,
   candidates: [Candidate<C>],
@@ -174,7 +216,8 @@ pub spec fn size_in<C: Key + Copy + Owned, S: Key + Copy + Owned>(
   candidates.sum(candidate => magnitude(tally.amount(candidate.category, series)))
 }
 
-// What a series lacks of a limit's share, in ten-thousandths, once this much of its size is shown.
+// For claims: what a series lacks of a limit's share, in ten-thousandths, once this much of its
+// size is shown.
 spec fn lack<C: Key + Copy + Owned, S: Key + Copy + Owned>(
   tally: Tally<C, S>,
   series: read S,
@@ -182,26 +225,4 @@ spec fn lack<C: Key + Copy + Owned, S: Key + Copy + Owned>(
   shown: Int,
 ) -> Int {
   max(tally.series_size(series) * share_of_each(limit) - shown * 10_000, 0)
-}
-
-pub spec fn is_enough<C: Key + Copy + Owned, S: Key + Copy + Owned>(
-  tally: Tally<C, S>,
-  ranked: [Candidate<C>],
-  cut: Int,
-  limit: Limit,
-) -> Bool {
-  require 0 <= cut <= ranked.size
-
-  shown = kept(ranked, cut)
-  shown.size > 0 and match limit {
-    :count(wanted) => shown.size >= wanted
-    :percent_with_ceiling(_, most) | :percent_of_each_with_ceiling(_, most) if shown.size >= most =>
-      true
-    :percent(share) | :percent_with_ceiling(share, _) =>
-      gains(shown) * 100 * 100 >= gains(ranked) * share.units
-    :percent_of_each(share)
-      | :percent_of_each_with_ceiling(share, _) => every s in tally.totals.keys() {
-        size_in(tally, shown, s) * 100 * 100 >= tally.series_size(s) * share.units
-      }
-  }
 }

@@ -1,4 +1,10 @@
-// Says what it means to show a tally's leaders, and finds them.
+// States the rules that callers are promised, `follows_ranking` and `fits_limit`. They speak only
+// of a tally and its categories, and know nothing of candidates or cuts.
+//
+// `leaders_of` has ranking.stet order the candidates and choice.stet cut them, and proves that the
+// answer keeps those rules.
+
+part proofs/leading
 
 import ./choice { Choice }
 import ./limits { Limit, Percent }
@@ -38,33 +44,37 @@ pub spec fn fits_limit<C: Key + Copy + Owned, S: Key + Copy + Owned>(
   limit: Limit,
   required: [C],
 ) -> Bool {
-  whole = gains(tally, shown + folded)
-  (folded.is_empty() or reaches(tally, shown, whole, limit)) and every at, leader in shown {
-    required.has(leader) or not reaches(tally, kept(shown, at, required), whole, limit)
-  }
+  all_gains = category_gains(tally, shown + folded)
+  (folded.is_empty() or reaches_limit(tally, shown, all_gains, limit))
+    and every at, leader in shown {
+      required.has(leader)
+        or not reaches_limit(tally, categories_kept(shown, at, required), all_gains, limit)
+    }
 }
 
-spec fn reaches<C: Key + Copy + Owned, S: Key + Copy + Owned>(
+// For claims: whether some categories reach the limit, where `all_gains` is the gains of every
+// category. `enough_by_category` proves that choice.stet's `is_cut_enough` agrees.
+spec fn reaches_limit<C: Key + Copy + Owned, S: Key + Copy + Owned>(
   tally: Tally<C, S>,
   shown: [C],
-  whole: Int,
+  all_gains: Int,
   limit: Limit,
 ) -> Bool {
   shown.size > 0 and match limit {
     :count(wanted) => shown.size >= wanted
-    :percent(share) => covers(gains(tally, shown), whole, share)
+    :percent(share) => covers(category_gains(tally, shown), all_gains, share)
     :percent_of_each(share) => covers_each(tally, shown, share)
     :percent_with_ceiling(share, most) =>
-      shown.size >= most or covers(gains(tally, shown), whole, share)
+      shown.size >= most or covers(category_gains(tally, shown), all_gains, share)
     :percent_of_each_with_ceiling(share, most) =>
       shown.size >= most or covers_each(tally, shown, share)
   }
 }
 
-spec fn covers(part: Int, whole: Int, share: Percent) -> Bool {
+spec fn covers(part: Int, out_of: Int, share: Percent) -> Bool {
   // The scale comes from the type, so this doesn't share the code's number for it.
   everything: Percent = 100
-  part * everything.units >= whole * share.units
+  part * everything.units >= out_of * share.units
 }
 
 // For claims: whether some categories' sizes reach a share of every series' size.
@@ -76,13 +86,22 @@ pub spec fn covers_each<C: Key + Copy + Owned, S: Key + Copy + Owned>(
   every s in tally.totals.keys() { covers(tally.size_of(shown, s), tally.series_size(s), share) }
 }
 
-spec fn gains<C: Key + Copy + Owned, S: Key + Copy + Owned>(
+// For claims: the sum of some categories' totals in the tally, leaving out losses.
+spec fn category_gains<C: Key + Copy + Owned, S: Key + Copy + Owned>(
   tally: Tally<C, S>,
   categories: [C],
 ) -> Int {
   categories.sum(c => max(tally.category_total(c), 0))
 }
 
+// For claims: the categories before a position, and the required ones from there on.
+spec fn categories_kept<C: Key + Copy + Owned>(order: [C], at: Int, required: [C]) -> [C] {
+  require 0 <= at <= order.size
+
+  order[..at] + order[at..].filter(c => required.has(c))
+}
+
+// Divides a tally's categories into those to show and those to fold.
 pub fn leaders_of<C: Key + Copy + Owned, S: Key + Copy + Owned>(
   tally: Tally<C, S>,
   limit: Limit,
@@ -110,7 +129,7 @@ pub fn leaders_of<C: Key + Copy + Owned, S: Key + Copy + Owned>(
     cut_follows_ranking(tally, order, cut, rank_by, required)
   }
 
-  prove gains(tally, chosen.shown + chosen.folded) == gains(tally, order)
+  prove category_gains(tally, chosen.shown + chosen.folded) == category_gains(tally, order)
   prove every cut in 0..=ranked.size {
     if chosen.is_cut_at(ranked, cut) and choice.is_first_enough(tally, ranked, cut, limit) {
       fits_limit(tally, chosen.shown, chosen.folded, limit, required)
@@ -118,8 +137,12 @@ pub fn leaders_of<C: Key + Copy + Owned, S: Key + Copy + Owned>(
   } by {
     cut_by_category(chosen, ranked, cut, required)
     prove every at in 0..=cut {
-      choice.is_enough(tally, ranked, at, limit)
-        == reaches(tally, kept(order, at, required), gains(tally, order), limit)
+      choice.is_cut_enough(tally, ranked, at, limit) == reaches_limit(
+        tally,
+        categories_kept(order, at, required),
+        category_gains(tally, order),
+        limit,
+      )
     } by {
       enough_by_category(tally, ranked, at, limit, required)
     }
@@ -128,120 +151,4 @@ pub fn leaders_of<C: Key + Copy + Owned, S: Key + Copy + Owned>(
   }
 
   chosen
-}
-
-// The categories above a cut, and the required ones below it.
-spec fn kept<C: Key + Copy + Owned>(order: [C], cut: Int, required: [C]) -> [C] {
-  require 0 <= cut <= order.size
-
-  order[..cut] + order[cut..].filter(c => required.has(c))
-}
-
-spec fn left_out<C: Key + Copy + Owned>(order: [C], cut: Int, required: [C]) -> [C] {
-  require 0 <= cut <= order.size
-
-  order[cut..].filter(c => not required.has(c))
-}
-
-// Cutting the candidates is the same as cutting their categories.
-proof fn cut_by_category<C: Key + Copy + Owned>(
-  chosen: Choice<C>,
-  ranked: [Candidate<C>],
-  cut: Int,
-  required: [C],
-) {
-  require 0 <= cut <= ranked.size and chosen.is_cut_at(ranked, cut)
-  require every candidate in ranked { candidate.is_required == required.has(candidate.category) }
-  claim chosen.shown == kept(ranked.map(candidate => candidate.category), cut, required)
-  claim chosen.folded == left_out(ranked.map(candidate => candidate.category), cut, required)
-
-  filter_by_category(ranked[cut..], required)
-}
-
-proof fn filter_by_category<C: Key + Copy + Owned>(candidates: [Candidate<C>], required: [C]) {
-  require every each in candidates { each.is_required == required.has(each.category) }
-  claim candidates.filter(each => each.is_required).map(each => each.category)
-    == candidates.map(each => each.category).filter(c => required.has(c))
-  claim candidates.filter(each => not each.is_required).map(each => each.category)
-    == candidates.map(each => each.category).filter(c => not required.has(c))
-}
-
-// Wherever a ranked list is cut, what's kept and what's left out follow the ranking.
-proof fn cut_follows_ranking<C: Key + Copy + Owned, S: Key + Copy + Owned>(
-  tally: Tally<C, S>,
-  order: [C],
-  cut: Int,
-  rank_by: Ranking,
-  required: [C],
-) {
-  require 0 <= cut <= order.size and is_ranked(tally, order, rank_by)
-  claim follows_ranking(
-    tally,
-    kept(order, cut, required),
-    left_out(order, cut, required),
-    rank_by,
-    required,
-  )
-
-  prove is_ranked(tally, order[cut..].filter(c => required.has(c)), rank_by)
-}
-
-// A cut of the candidates is enough just when the same cut of their categories reaches the limit.
-proof fn enough_by_category<C: Key + Copy + Owned, S: Key + Copy + Owned>(
-  tally: Tally<C, S>,
-  ranked: [Candidate<C>],
-  cut: Int,
-  limit: Limit,
-  required: [C],
-) {
-  spec order = ranked.map(candidate => candidate.category)
-
-  require 0 <= cut <= ranked.size
-  require every candidate in ranked { candidate.is_required == required.has(candidate.category) }
-  require every candidate in ranked { candidate.total == tally.category_total(candidate.category) }
-
-  claim choice.is_enough(tally, ranked, cut, limit)
-    == reaches(tally, kept(order, cut, required), gains(tally, order), limit)
-
-  filter_by_category(ranked[cut..], required)
-  shown = choice.kept(ranked, cut)
-  prove every candidate in shown { candidate.total == tally.category_total(candidate.category) }
-  prove shown.map(candidate => candidate.category) == kept(order, cut, required)
-  prove every s: S {
-    choice.size_in(tally, shown, s) == tally.size_of(kept(order, cut, required), s)
-  }
-}
-
-// The first cut that reaches the limit fits it.
-proof fn first_cut_fits_limit<C: Key + Copy + Owned, S: Key + Copy + Owned>(
-  tally: Tally<C, S>,
-  order: [C],
-  cut: Int,
-  limit: Limit,
-  required: [C],
-) {
-  require 0 <= cut <= order.size
-
-  spec shown = kept(order, cut, required)
-  spec folded = left_out(order, cut, required)
-  spec whole = gains(tally, order)
-
-  require gains(tally, shown + folded) == whole
-  require cut == order.size or reaches(tally, shown, whole, limit)
-  require every at in 0..cut { not reaches(tally, kept(order, at, required), whole, limit) }
-
-  claim fits_limit(tally, shown, folded, limit, required)
-
-  prove every at in 0..cut { kept(shown, at, required) == kept(order, at, required) } by {
-    cut_again(order, cut, at, required)
-  }
-}
-
-// Cutting what was kept, higher up, is the same as cutting there to begin with.
-proof fn cut_again<C: Key + Copy + Owned>(order: [C], cut: Int, higher: Int, required: [C]) {
-  require 0 <= higher <= cut <= order.size
-  claim kept(kept(order, cut, required), higher, required) == kept(order, higher, required)
-
-  below = order[cut..].filter(c => required.has(c))
-  prove kept(order, cut, required)[higher..] == order[higher..cut] + below
 }
