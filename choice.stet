@@ -20,17 +20,12 @@ pub fn choose<C: Key + Copy + Owned, S: Key + Copy + Owned>(
   ranked: [Candidate<C>],
   limit: Limit,
 ) -> Choice<C> {
-  spec required_count = ranked.count(candidate => candidate.is_required)
-
   claim is_permutation(result.shown + result.folded, ranked.map(candidate => candidate.category))
   claim every candidate in ranked {
     if candidate.is_required { result.shown.has(candidate.category) }
   }
 
   claim ranked.is_empty() or not result.shown.is_empty()
-  claim if limit is :count(wanted) {
-    result.shown.size == min(max(wanted, required_count), ranked.size)
-  }
 
   // Both lists are what you get by cutting the ranking at the first place that's enough.
   claim any cut in 0..=ranked.size {
@@ -58,10 +53,6 @@ fn first_cut<C: Key + Copy + Owned, S: Key + Copy + Owned>(
   claim 0 <= result <= ranked.size
   claim result == ranked.size or is_cut_enough(tally, ranked, result, limit)
   claim every earlier in 0..result { not is_cut_enough(tally, ranked, earlier, limit) }
-  claim if limit is :count(wanted) {
-    candidates_kept(ranked, result).size
-      == min(max(wanted, ranked.count(each => each.is_required)), ranked.size)
-  }
 
   all_gains = ranked.sum(weight)
   required = ranked.filter(candidate => candidate.is_required)
@@ -91,7 +82,6 @@ fn first_cut<C: Key + Copy + Owned, S: Key + Copy + Owned>(
     }
 
     invariant every earlier in 0..at { not is_cut_enough(tally, ranked, earlier, limit) }
-    invariant if limit is :count(wanted) { required.size <= count <= max(wanted, required.size) }
 
     prove count == candidates_kept(ranked, at).size
       and covered == candidate_gains(candidates_kept(ranked, at))

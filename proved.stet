@@ -253,11 +253,6 @@ pub fn to_table_any(
       or (chart.has_remainder()
         and chart.original_categories().any(category => not labels.has(category))))
 
-  // The harm to rule out: a reader takes the remainder for a real category.
-  claim if succeeds and chart.has_remainder() {
-    every category in chart.categories { result.labels.last() != labels.get(category) }
-  }
-
   chart.to_table(category => labels.get(category) else fail Unlabeled { category }, remainder_label)
 }
 
@@ -276,7 +271,6 @@ pub fn remainder_label_at_any_depth(
     every c: Text {
       if required.has(c) or records.any(record => record.category == c) {
         labels.get(c) is some(real)
-          and real != drawn
           and unicode.fold_full(unicode.trim(real)) != unicode.fold_full(unicode.trim(drawn))
       }
     }

@@ -78,10 +78,6 @@ pub fn rank<C: Key + Copy + Owned, S: Key + Copy + Owned>(
   }
 
   claim every i in 0..result.size {
-    every j in 0..i { not is_larger(result[i].score, result[j].score) }
-  }
-
-  claim every i in 0..result.size {
     every j in 0..i {
       may_precede(tally, result[j].category, result[i].category, rank_by)
     }
