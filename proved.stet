@@ -1,36 +1,194 @@
-// This file is only here for its proofs. A function that takes closures is proved for those that it
-// is given, so this gives `summarize` some that can return anything, with any other arguments.
+// The package's main rules, said a second time from a reader's side and straight from the records.
+// They cover making a chart, opening its remainders and giving its table. Nothing calls this file.
+//
+// Its entry points come first. Each calls the package as a user would, and claims that some harm
+// can't happen. They have a second job too: a function that takes closures is only proved for those
+// that it's given, so these give `summarize` and `to_table` some that can return anything.
+//
+// The definitions that those claims use come next. They share nothing with the package's own, so
+// that one slip can't change both. The lemmas are in proofs/from_records.stet.
+
+part proofs/from_records
 
 import unicode
 import ./leaders { Chart, Limit, Percent, Ranking, Table }
-import ./tally { magnitude }
 
 pub data Record { category: Text, series: Int, amount: Int }
 pub data Unlabeled { category: Text }
 pub data Opening { limit: Limit?, rank_by: Ranking?, required: List<Text> }
 
-spec fn total(records: [Record], category: Text) -> Int {
-  records.sum(record => if record.category == category { record.amount } else { 0 })
+// Makes a chart of any records, in any way.
+pub fn summarize_any(
+  records: [Record],
+  limit: Limit,
+  rank_by: Ranking,
+  required: [Text],
+) -> Chart<Text, Int> {
+  // The harm to rule out: a reader who adds up one series of the chart gets the wrong answer.
+  claim every line in result.series {
+    line.amounts.sum() + line.remainder
+      == records.filter(record => record.series == line.name).sum(record => record.amount)
+  }
+
+  claim every category in result.folded { not required.has(category) }
+  claim hides_no_leader(result, records, rank_by, required)
+  claim is_full(result, records, limit)
+  claim if required.is_empty() { is_uncrowded(result, limit) }
+  claim is_lean(result, records, limit, required)
+  claim has_true_sizes(result, records)
+
+  chart = leaders.summarize(
+    records,
+    record => record.category,
+    record => record.series,
+    record => record.amount,
+    limit,
+    rank_by,
+    required,
+  )
+
+  proof ranking_hides_no_leader(chart, records, rank_by, required)
+  proof fitting_is_full_and_uncrowded(chart, records, limit, required)
+  proof fitting_is_lean(chart, records, limit, required)
+  proof sizes_are_true(chart, records)
+  chart
 }
 
-spec fn cell(records: [Record], category: Text, series: Int) -> Int {
-  records.sum(record => {
-    if record.category == category and record.series == series { record.amount } else { 0 }
-  })
+// Opens the remainder, and then its remainder, until it's `depth` levels further down.
+pub fn expand_any(
+  records: [Record],
+  limit: Limit,
+  rank_by: Ranking,
+  required: [Text],
+  depth: Size,
+) -> Chart<Text, Int>? {
+  // However deep it is, a chart answers to the records, and to the first limit and ranking.
+  claim if result is some(chart) {
+    hides_no_leader(chart, records, rank_by, [])
+      and is_full(chart, records, limit)
+      and is_uncrowded(chart, limit)
+      and is_lean(chart, records, limit, [])
+      and has_true_sizes(chart, records)
+  }
+
+  claim if result is some(chart) {
+    every line in chart.series {
+      every at, category in chart.categories {
+        line.amounts[at] == cell(records, category, line.name)
+      }
+    }
+  }
+
+  first = leaders.summarize(
+    records,
+    record => record.category,
+    record => record.series,
+    record => record.amount,
+    limit,
+    rank_by,
+    required,
+  )
+
+  prove is_scored_by(first, records)
+  var chart = try first.expand()
+  prove chart.series.map(line => line.name) == first.series.map(line => line.name)
+  prove every c in chart.categories + chart.folded { first.folded.has(c) }
+  for _ in 0..depth {
+    invariant chart.kept_limit() == limit and chart.fits_limit(limit, [])
+    invariant chart.kept_ranking() == rank_by and chart.follows_ranking(rank_by, [])
+    invariant is_scored_by(chart, records)
+    invariant every c in chart.folded {
+      every s: Int { chart.folded_amount(c, s) == cell(records, c, s) }
+    }
+
+    invariant every line in chart.series {
+      every at, category in chart.categories {
+        line.amounts[at] == cell(records, category, line.name)
+      }
+    }
+
+    inner = try chart.expand()
+    prove inner.series.map(line => line.name) == chart.series.map(line => line.name)
+    prove every c in inner.categories + inner.folded { chart.folded.has(c) }
+    chart = inner
+  }
+
+  proof ranking_hides_no_leader(chart, records, rank_by, [])
+  proof fitting_is_full_and_uncrowded(chart, records, limit, [])
+  proof fitting_is_lean(chart, records, limit, [])
+  proof sizes_are_true(chart, records)
+  chart
 }
 
-spec fn size(records: [Record], category: Text, series: Int) -> Int {
-  cell(records, category, series).abs()
+// Labels any chart, opened or not, with a function that can return anything or fail.
+pub fn to_table_any(
+  chart: Chart<Text, Int>,
+  labels: Map<Text, Text>,
+  remainder_label: Str,
+) -> Table<Int> fails Unlabeled {
+  // It fails just when a label that it needs is missing.
+  claim fails
+    == (chart.categories.any(category => not labels.has(category))
+      or (chart.has_remainder()
+        and chart.original_categories().any(category => not labels.has(category))))
+
+  chart.to_table(category => labels.get(category) else fail Unlabeled { category }, remainder_label)
 }
 
-spec fn sizes(records: [Record], categories: [Text], series: Int) -> Int {
-  categories.sum(category => size(records, category, series))
+// Opens one remainder after another, in any way, and gives the label of the last one's remainder.
+pub fn remainder_label_at_any_depth(
+  records: [Record],
+  limit: Limit,
+  rank_by: Ranking,
+  required: [Text],
+  openings: [Opening],
+  labels: Map<Text, Text>,
+  remainder_label: Str,
+) -> Text? fails Unlabeled {
+  // The harm to rule out: a reader takes the remainder for a category that's somewhere else.
+  claim if succeeds and result is some(drawn) {
+    every c: Text {
+      if required.has(c) or records.any(record => record.category == c) {
+        labels.get(c) is some(real)
+          and unicode.fold_full(unicode.trim(real)) != unicode.fold_full(unicode.trim(drawn))
+      }
+    }
+  }
+
+  var chart = summarize_any(records, limit, rank_by, required)
+  for opening in openings {
+    invariant every c: Text {
+      chart.original_categories().has(c)
+        == (required.has(c) or records.any(record => record.category == c))
+    }
+
+    chart = try chart.expand(opening.limit, opening.rank_by, opening.required)
+  }
+
+  if not chart.has_remainder() { return none }
+  sheet = to_table_any(chart, labels, remainder_label)
+  sheet.labels[chart.categories.size]
 }
 
-// What some categories sold, leaving out those that made a loss.
-spec fn gains(records: [Record], categories: [Text]) -> Int {
-  categories.sum(category => max(total(records, category), 0))
+// Goes all the way from the records to a table.
+pub fn table_of_records(
+  records: [Record],
+  limit: Limit,
+  rank_by: Ranking,
+  required: [Text],
+) -> Table<Int> {
+  // The harm to rule out: a number is drawn with no label, or a spreadsheet's sum is wrong.
+  claim every line in result.series {
+    line.numbers.size == result.labels.size
+      and line.numbers.sum()
+        == records.filter(record => record.series == line.name).sum(record => record.amount)
+  }
+
+  summarize_any(records, limit, rank_by, required).to_table(category => category)
 }
+
+// The rest of this file defines the terms for those claims: first the harms, and then the sums of
+// records that they're measured by.
 
 // The harm to rule out: the remainder hides something bigger than a category that was shown on its
 // merits.
@@ -142,294 +300,25 @@ spec fn has_true_sizes(chart: Chart<Text, Int>, records: [Record]) -> Bool {
   }
 }
 
-pub fn summarize_any(
-  records: [Record],
-  limit: Limit,
-  rank_by: Ranking,
-  required: [Text],
-) -> Chart<Text, Int> {
-  // The harm to rule out: a reader who adds up one series of the chart gets the wrong answer.
-  claim every line in result.series {
-    line.amounts.sum() + line.remainder
-      == records.filter(record => record.series == line.name).sum(record => record.amount)
-  }
-
-  claim every category in result.folded { not required.has(category) }
-  claim hides_no_leader(result, records, rank_by, required)
-  claim is_full(result, records, limit)
-  claim if required.is_empty() { is_uncrowded(result, limit) }
-  claim is_lean(result, records, limit, required)
-  claim has_true_sizes(result, records)
-
-  chart = leaders.summarize(
-    records,
-    record => record.category,
-    record => record.series,
-    record => record.amount,
-    limit,
-    rank_by,
-    required,
-  )
-
-  proof ranking_does_no_harm(chart, records, rank_by, required)
-  proof limit_does_no_harm(chart, records, limit, required)
-  proof sizes_do_no_harm(chart, records, limit, required)
-  chart
+spec fn total(records: [Record], category: Text) -> Int {
+  records.sum(record => if record.category == category { record.amount } else { 0 })
 }
 
-// Opens the remainder, and then its remainder, until it's `depth` levels further down.
-pub fn expand_any(
-  records: [Record],
-  limit: Limit,
-  rank_by: Ranking,
-  required: [Text],
-  depth: Size,
-) -> Chart<Text, Int>? {
-  // However deep it is, a chart answers to the records, and to the first limit and ranking.
-  claim if result is some(chart) {
-    hides_no_leader(chart, records, rank_by, [])
-      and is_full(chart, records, limit)
-      and is_uncrowded(chart, limit)
-      and is_lean(chart, records, limit, [])
-      and has_true_sizes(chart, records)
-  }
-
-  claim if result is some(chart) {
-    every line in chart.series {
-      every at, category in chart.categories {
-        line.amounts[at] == cell(records, category, line.name)
-      }
-    }
-  }
-
-  first = leaders.summarize(
-    records,
-    record => record.category,
-    record => record.series,
-    record => record.amount,
-    limit,
-    rank_by,
-    required,
-  )
-
-  prove is_scored_by(first, records)
-  var chart = try first.expand()
-  prove chart.series.map(line => line.name) == first.series.map(line => line.name)
-  prove every c in chart.categories + chart.folded { first.folded.has(c) }
-  for _ in 0..depth {
-    invariant chart.kept_limit() == limit and chart.fits_limit(limit, [])
-    invariant chart.kept_ranking() == rank_by and chart.follows_ranking(rank_by, [])
-    invariant is_scored_by(chart, records)
-    invariant every c in chart.folded {
-      every s: Int { chart.folded_amount(c, s) == cell(records, c, s) }
-    }
-
-    invariant every line in chart.series {
-      every at, category in chart.categories {
-        line.amounts[at] == cell(records, category, line.name)
-      }
-    }
-
-    inner = try chart.expand()
-    prove inner.series.map(line => line.name) == chart.series.map(line => line.name)
-    prove every c in inner.categories + inner.folded { chart.folded.has(c) }
-    chart = inner
-  }
-
-  proof ranking_does_no_harm(chart, records, rank_by, [])
-  proof limit_does_no_harm(chart, records, limit, [])
-  proof sizes_do_no_harm(chart, records, limit, [])
-  chart
+spec fn cell(records: [Record], category: Text, series: Int) -> Int {
+  records.sum(record => {
+    if record.category == category and record.series == series { record.amount } else { 0 }
+  })
 }
 
-// Labels any chart, opened or not, with a function that can return anything or fail.
-pub fn to_table_any(
-  chart: Chart<Text, Int>,
-  labels: Map<Text, Text>,
-  remainder_label: Str,
-) -> Table<Int> fails Unlabeled {
-  claim fails
-    == (chart.categories.any(category => not labels.has(category))
-      or (chart.has_remainder()
-        and chart.original_categories().any(category => not labels.has(category))))
-
-  chart.to_table(category => labels.get(category) else fail Unlabeled { category }, remainder_label)
+spec fn size(records: [Record], category: Text, series: Int) -> Int {
+  cell(records, category, series).abs()
 }
 
-// Opens one remainder after another, in any way, and gives the label of the last one's remainder.
-pub fn remainder_label_at_any_depth(
-  records: [Record],
-  limit: Limit,
-  rank_by: Ranking,
-  required: [Text],
-  openings: [Opening],
-  labels: Map<Text, Text>,
-  remainder_label: Str,
-) -> Text? fails Unlabeled {
-  // The harm to rule out: a reader takes the remainder for a category that's somewhere else.
-  claim if succeeds and result is some(drawn) {
-    every c: Text {
-      if required.has(c) or records.any(record => record.category == c) {
-        labels.get(c) is some(real)
-          and unicode.fold_full(unicode.trim(real)) != unicode.fold_full(unicode.trim(drawn))
-      }
-    }
-  }
-
-  var chart = summarize_any(records, limit, rank_by, required)
-  for opening in openings {
-    invariant every c: Text {
-      chart.original_categories().has(c)
-        == (required.has(c) or records.any(record => record.category == c))
-    }
-
-    chart = try chart.expand(opening.limit, opening.rank_by, opening.required)
-  }
-
-  if not chart.has_remainder() { return none }
-  sheet = to_table_any(chart, labels, remainder_label)
-  sheet.labels[chart.categories.size]
+spec fn sizes(records: [Record], categories: [Text], series: Int) -> Int {
+  categories.sum(category => size(records, category, series))
 }
 
-// Goes all the way from the records to a table.
-pub fn table_of_records(
-  records: [Record],
-  limit: Limit,
-  rank_by: Ranking,
-  required: [Text],
-) -> Table<Int> {
-  // The harm to rule out: a number is drawn with no label, or a spreadsheet's sum is wrong.
-  claim every line in result.series {
-    line.numbers.size == result.labels.size
-      and line.numbers.sum()
-        == records.filter(record => record.series == line.name).sum(record => record.amount)
-  }
-
-  summarize_any(records, limit, rank_by, required).to_table(category => category)
-}
-
-// Whether the numbers that a chart's categories are ranked by are those of the records.
-spec fn is_scored_by(chart: Chart<Text, Int>, records: [Record]) -> Bool {
-  names = chart.series.map(line => line.name)
-  every c in chart.categories + chart.folded {
-    chart.total_of(c) == total(records, c)
-      and every s: Int { chart.amount_of(c, s) == cell(records, c, s) }
-      and every s in names { cell(records, c, s) <= chart.best_showing_of(c) }
-      and (names.is_empty() or any s in names { cell(records, c, s) == chart.best_showing_of(c) })
-  }
-}
-
-proof fn ranking_does_no_harm(
-  chart: Chart<Text, Int>,
-  records: [Record],
-  rank_by: Ranking,
-  required: [Text],
-) {
-  require is_scored_by(chart, records) and chart.follows_ranking(rank_by, required)
-  claim hides_no_leader(chart, records, rank_by, required)
-
-  prove every shown in chart.categories {
-    every hidden in chart.folded {
-      required.has(shown) or match rank_by {
-        :total => chart.total_of(hidden) <= chart.total_of(shown)
-        :best_showing => chart.best_showing_of(hidden) <= chart.best_showing_of(shown)
-        :best_share => true
-      }
-    }
-  }
-
-  prove every shown in chart.categories {
-    every hidden in chart.folded {
-      if rank_by == :best_share and not required.has(shown) {
-        has_no_better_share(chart, records, hidden, shown)
-      }
-    }
-  } by {
-    shares_by_records(chart, records, hidden, shown)
-  }
-}
-
-proof fn shares_by_records(chart: Chart<Text, Int>, records: [Record], hidden: Text, shown: Text) {
-  claim if is_scored_by(chart, records)
-      and chart.folded.has(hidden)
-      and chart.categories.has(shown)
-      and not chart.has_better_share(hidden, shown) {
-    has_no_better_share(chart, records, hidden, shown)
-  }
-
-  if is_scored_by(chart, records) and chart.folded.has(hidden) and chart.categories.has(shown) {
-    prove every s: Int {
-      magnitude(chart.amount_of(hidden, s)) == size(records, hidden, s)
-    }
-
-    prove every s: Int {
-      magnitude(chart.amount_of(shown, s)) == size(records, shown, s)
-    }
-  }
-}
-
-proof fn limit_does_no_harm(
-  chart: Chart<Text, Int>,
-  records: [Record],
-  limit: Limit,
-  required: [Text],
-) {
-  require is_scored_by(chart, records) and chart.fits_limit(limit, required)
-  claim is_full(chart, records, limit)
-  claim if required.is_empty() { is_uncrowded(chart, limit) }
-
-  all = chart.categories + chart.folded
-  sum_same(chart.categories, c => max(chart.total_of(c), 0), c => max(total(records, c), 0))
-  sum_same(all, c => max(chart.total_of(c), 0), c => max(total(records, c), 0))
-
-  // With none required, the chart would have fallen short without its last category.
-  if required.is_empty() and chart.categories.last() is some(last) { prove not required.has(last) }
-}
-
-proof fn sizes_do_no_harm(
-  chart: Chart<Text, Int>,
-  records: [Record],
-  limit: Limit,
-  required: [Text],
-) {
-  require is_scored_by(chart, records) and chart.fits_limit(limit, required)
-  claim has_true_sizes(chart, records)
-  claim is_lean(chart, records, limit, required)
-
-  prove every line in chart.series {
-    line.shown_size == sizes(records, chart.categories, line.name)
-      and line.size == sizes(records, chart.categories + chart.folded, line.name)
-  } by {
-    sizes_by_records(chart, records, chart.categories + chart.folded, line.name)
-  }
-
-  prove every at in 0..chart.categories.size {
-    every line in chart.series {
-      chart.size_of(stopped_at(chart, at, required), line.name)
-        == sizes(records, stopped_at(chart, at, required), line.name)
-    }
-  } by {
-    sizes_by_records(chart, records, stopped_at(chart, at, required), line.name)
-  }
-
-  if limit is :percent_of_each(share) | :percent_of_each_with_ceiling(share, _) {
-    prove every at, leader in chart.categories {
-      required.has(leader)
-        or stopped_at(chart, at, required).is_empty()
-        or not chart.covers_each(stopped_at(chart, at, required), share)
-    }
-  }
-}
-
-proof fn sizes_by_records(
-  chart: Chart<Text, Int>,
-  records: [Record],
-  categories: [Text],
-  series: Int,
-) {
-  require is_scored_by(chart, records)
-  require every c in categories { (chart.categories + chart.folded).has(c) }
-  claim chart.size_of(categories, series) == sizes(records, categories, series)
-
-  prove every c in categories { chart.amount_of(c, series) == cell(records, c, series) }
+// What some categories sold, leaving out those that made a loss.
+spec fn gains(records: [Record], categories: [Text]) -> Int {
+  categories.sum(category => max(total(records, category), 0))
 }
