@@ -35,7 +35,6 @@ pub fn choose<C: Key + Copy + Owned, S: Key + Copy + Owned>(
   cut = first_cut(tally, ranked, limit)
   shown = ranked[..cut].list() + ranked[cut..].filter(candidate => candidate.is_required)
   folded = ranked[cut..].filter(candidate => not candidate.is_required)
-  proof permutation_partition(ranked[cut..], each => each.is_required, each => not each.is_required)
   prove is_permutation(shown + folded, ranked)
   prove shown == candidates_kept(ranked, cut)
   Choice {

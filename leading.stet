@@ -119,7 +119,6 @@ pub fn leaders_of<C: Key + Copy + Owned, S: Key + Copy + Owned>(
   spec order = ranked.map(candidate => candidate.category)
   prove every c: C { tally.rows.has(c) == order.has(c) }
   prove every c in required { tally.rows.has(c) == chosen.shown.has(c) }
-  prove is_ranked(tally, order, rank_by)
   prove every cut in 0..=ranked.size {
     if chosen.is_cut_at(ranked, cut) {
       follows_ranking(tally, chosen.shown, chosen.folded, rank_by, required)

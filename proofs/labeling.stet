@@ -14,13 +14,17 @@ proof fn gists_keep_closers(label: Str) {
   claim gist(label).size >= closers(label) and turkish_gist(label).size >= closers(label)
 
   gist_keeps_closers(label)
-  dotless = label.replace("I", "ı")
-  replacing_keeps_closers(label, "I", "ı")
-  replacing_keeps_closers(dotless, "İ", "i")
 
-  // A proof's text can be of any size, but `turkish_gist` only returns if this one fits in memory.
-  turkish = dotless.replace("İ", "i")
-  if turkish.size <= Size.max_items() { gist_keeps_closers(turkish) }
+  // The Turkish gist is the gist after two replacements, and neither touches a parenthesis.
+  proof {
+    dotless = label.replace("I", "ı")
+    replacing_keeps_closers(label, "I", "ı")
+    replacing_keeps_closers(dotless, "İ", "i")
+
+    // A proof's text can be of any size, but the call only returns if this one fits in memory.
+    turkish = dotless.replace("İ", "i")
+    if turkish.size <= Size.max_items() { gist_keeps_closers(turkish) }
+  }
 }
 
 proof fn gist_keeps_closers(label: Str) {
