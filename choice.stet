@@ -6,10 +6,27 @@
 // `reaches_limit` in leading.stet, which is the rule that callers are promised. The three are
 // written apart on purpose, so that a slip in one fails a proof.
 
-import ./limits { Limit, full_share }
 import ./ranking { Candidate }
-import ./shortfall { shortfall_of }
+import ./shortfall { full_share, shortfall_of }
 import ./tally { Tally, magnitude }
+
+// A caller that saves a Limit has this file's name on record, so moving these types would stop its
+// release until it ran `stet accept` again.
+
+pub type Count = Int where it >= 1
+pub type Hundredths = Decimal(2)
+pub type Percent = Hundredths where 0 < it <= 100
+
+pub type Limit =
+  // This many, or all of them if there are fewer. The remainder isn't counted.
+  | count(Count)
+  // The fewest that cover this share of all the series together, and at least one.
+  | percent(Percent)
+  // The fewest that cover this share of every series' size, and at least one.
+  | percent_of_each(Percent)
+  // These stop at the share or at the ceiling, whichever is reached first.
+  | percent_with_ceiling(Percent, at_most: Count)
+  | percent_of_each_with_ceiling(Percent, at_most: Count)
 
 // Both lists are in the order of the ranking.
 pub data Choice<C> { shown: List<C>, folded: List<C> }

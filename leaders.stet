@@ -10,9 +10,9 @@ pub module
 
 part building, terms, table_json
 
+import ./choice
 import ./labeling { are_alike, has_number }
 import ./leading
-import ./limits
 import ./ranking
 import ./tally { Tally, magnitude }
 
@@ -143,16 +143,16 @@ pub fn summarize<R, C: Key + Copy + Owned, S: Key + Copy + Owned, E>(
 // `:percent_of_each(p)` asks for the fewest that cover p% of every series' size, and at least one.
 // `:percent_with_ceiling(p, at_most: n)` and `:percent_of_each_with_ceiling(p, at_most: n)` also
 // stop at n categories, if that comes first.
-pub type Limit = limits.Limit
+pub type Limit = choice.Limit
 
 // A whole number, from 1 up.
-pub type Count = limits.Count
+pub type Count = choice.Count
 
 // Above 0 and at most 100. To read one, write `Percent.of(try Hundredths.read(text))`.
-pub type Percent = limits.Percent
+pub type Percent = choice.Percent
 
 // A number with two decimal places.
-pub type Hundredths = limits.Hundredths
+pub type Hundredths = choice.Hundredths
 
 // How categories are compared: by `:total`, by `:best_showing` in any one series, or by
 // `:best_share` of any one series' size.

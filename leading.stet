@@ -6,8 +6,7 @@
 
 part proofs/leading
 
-import ./choice { Choice }
-import ./limits { Limit, Percent }
+import ./choice { Choice, Limit, Percent }
 import ./ranking { Candidate, Ranking, may_precede }
 import ./tally { Tally }
 

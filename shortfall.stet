@@ -1,7 +1,10 @@
 // Keeps track of the series that the shown categories don't yet cover far enough.
 
-import ./limits { full_share }
 import ./tally { Tally, magnitude }
+
+// 100% in a Percent's units, so shares are in ten-thousandths. Only running code uses this. Claims
+// write the scale out for themselves, so that they'd catch a slip here.
+pub const full_share = 10_000
 
 // A covered series has no entry, so a step costs only as much as its category's own amounts,
 // however many series there are.
