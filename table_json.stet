@@ -39,5 +39,6 @@ pub TableSeries<S: Json + Owned> is Json {
   fn features() -> format.Features { S.features() }
 }
 
-// A name that's left out is none, as any other field would be.
+// A name that's left out is none, as any other field would be. Reading the RawJson is where
+// `stet add` finds its "1 call of `panic`", which README.md explains.
 data RawSeries is Json { name: json.RawJson?, numbers: List<i128> }
